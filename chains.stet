@@ -1,0 +1,3 @@
+// Finds the best subsequence of a list that's already in order.
+
+pub module
