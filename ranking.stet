@@ -33,3 +33,8 @@ pub fn rank<T>(items: [T], before: fn(T, T) -> Bool) -> Ranking fails BadCompari
 
   Ranking { order, ranks }
 }
+
+// An item may follow those whose rank is below this limit.
+pub fn rank_limit(rank: Int, strict: Bool) -> Int {
+  if strict { rank } else { rank + 1 }
+}

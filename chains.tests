@@ -1,0 +1,26 @@
+fn less(a: Int, b: Int) -> Bool { a < b }
+
+test "the kept items needn't be adjacent" {
+  expect best([10, 80, 20, 30, 5, 40], less).kept == [0, 2, 3, 5]
+}
+
+test "an empty list has an empty chain" { expect best(List<Int>(), less).kept.is_empty() }
+
+test "equal items are in order, unless the chain has to be strict" {
+  expect best([1, 2, 2, 2, 3], less).kept == [0, 1, 2, 3, 4]
+  expect best([1, 2, 2, 2, 3], less, strict: true).kept == [0, 1, 4]
+}
+
+test "of equally good chains, the one that ends soonest is kept" {
+  expect best([3, 2, 1], less).kept == [0]
+  expect best([2, 1, 4, 3], less).kept == [0, 2]
+}
+
+test "the comparison decides what's in order" {
+  words = ["three", "a", "four", "six", "eleven", "on"]
+  expect best(words, (a, b) => a.size > b.size).kept == [0, 2, 3, 5]
+}
+
+test "a comparison that isn't strict is refused" {
+  expect best([1, 2, 2], (a, b) => a <= b) fails BadComparison { .. }
+}
