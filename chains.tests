@@ -24,3 +24,16 @@ test "the comparison decides what's in order" {
 test "a comparison that isn't strict is refused" {
   expect best([1, 2, 2], (a, b) => a <= b) fails BadComparison { .. }
 }
+
+test "strays go at the front, between kept items or at the end" {
+  chain = best([10, 80, 20, 30, 5, 40, 25], less)
+  expect chain.kept == [0, 2, 3, 5]
+  expect chain.strays
+    == [Stray { index: 4, gap: 0 }, Stray { index: 6, gap: 2 }, Stray { index: 1, gap: 4 }]
+  expect chain.sorted == [4, 0, 2, 6, 3, 5, 1]
+}
+
+test "strays that share a gap are listed in the order that they belong" {
+  chain = best([1, 7, 8, 9, 4, 3], less)
+  expect chain.strays == [Stray { index: 5, gap: 1 }, Stray { index: 4, gap: 1 }]
+}

@@ -9,7 +9,7 @@ pub data Ranking {
 }
 
 // The comparison contradicted itself. It sorted the item at index `first` just ahead of the one at
-// `second`, and then said that `second` comes before `first`.
+// `second`, but its answers about those two don't put them in that order.
 pub data BadComparison { first: Int, second: Int }
 
 BadComparison is Shown {
@@ -27,7 +27,13 @@ pub fn rank<T>(items: [T], before: fn(T, T) -> Bool) -> Ranking fails BadCompari
     // A comparison such as <= would give equal items different ranks, and a wrong answer would
     // follow with no warning.
     if before(items[second], items[first]) { fail BadComparison { first, second } }
-    if before(items[first], items[second]) { current += 1 }
+    if before(items[first], items[second]) {
+      current += 1
+    } else if first > second {
+      // A stable sort never swaps equal items. Carrying on could make a kept item a stray too.
+      fail BadComparison { first, second }
+    }
+
     ranks[second] = current
   }
 

@@ -1,6 +1,6 @@
 // Compares `best` with a model that tries every subsequence.
 
-import chains
+import chains { Chain }
 
 // With so few values, most lists have ties.
 type Value = Int where 0 <= it <= 6
@@ -29,4 +29,42 @@ fn model_best(shelf: [Value], strict: Bool) -> List<Int> {
 
 test "it keeps what the model keeps" (shelf: Shelf, strict: Bool) {
   expect chains.best(shelf, (a, b) => a < b, strict: strict).kept == model_best(shelf, strict)
+}
+
+// Does what a librarian would: takes the strays off the shelf, and puts each one back as directed.
+fn reshelve(size: Size, chain: Chain) -> List<Int> {
+  var shelf = List.filled_by(size, i => i)
+  shelf.retain(index => not chain.strays.any(stray => stray.index == index))
+  for stray in chain.strays {
+    at = if chain.kept.get(stray.gap) is some(next) {
+      shelf.find(next) else panic("a kept item was taken off the shelf")
+    } else {
+      shelf.size
+    }
+
+    shelf.insert(at, stray.index)
+  }
+
+  shelf
+}
+
+test "following the directions sorts the shelf" (shelf: List<Value>, strict: Bool) {
+  chain = chains.best(shelf, (a, b) => a < b, strict: strict)
+  expect chain.kept.size + chain.strays.size == shelf.size
+  expect chain.sorted == List.filled_by(shelf.size, i => i).sorted_by(i => shelf[i])
+  expect reshelve(shelf.size, chain) == chain.sorted
+}
+
+// Each bit says whether one value comes before another, so few of these comparisons are valid.
+test "a nonsensical comparison loses no item" (shelf: List<Value>, answers: u64) {
+  chain = chains.best(
+    shelf,
+    (a, b) => a != b and (answers >> (a * 7 + b)) % 2 == 1,
+  ) catch chains.BadComparison(_) {
+    return
+  }
+
+  expect chain.kept.size + chain.strays.size == shelf.size
+  expect reshelve(shelf.size, chain) == chain.sorted
+  expect chain.sorted.sorted() == List.filled_by(shelf.size, i => i)
 }
