@@ -14,6 +14,8 @@ pub type BadComparison = ranking.BadComparison
 pub data Chain {
   // The items that stay where they are, from first to last.
   kept: List<Int>,
+  // Their total weight, or their number if no weights were given. It's too wide to overflow.
+  weight: i128,
   // All the other items, in sorted order. Take them out, and put each in turn just before
   // kept[gap], or at the end if there's no such item. The list is then sorted.
   strays: List<Stray>,
@@ -21,14 +23,32 @@ pub data Chain {
   sorted: List<Int>,
 }
 
+// There has to be one weight for each item.
+pub data WrongWeightCount { items: Int, weights: Int }
+
+WrongWeightCount is Shown {
+  fn text(self) -> Text {
+    "got {@weights.with_noun("weight", "weights")} for {@items.with_noun("item", "items")}"
+  }
+}
+
 // Finds the longest subsequence that's in order, and says where the other items belong. It takes
 // O(n log n) time.
 //
-// `before(a, b)` says whether a sorts before b, as `a < b` does. Equal items are in order, unless
-// `strict` is true.
-pub fn best<T>(items: [T], before: fn(T, T) -> Bool, strict: Bool = false) -> Chain
-    fails BadComparison {
+// - `before(a, b)` says whether a sorts before b, as `a < b` does.
+// - With `weights`, it finds the heaviest subsequence, and the longest of those if several tie.
+// - Equal items are in order, unless `strict` is true.
+pub fn best<T>(
+  items: [T],
+  before: fn(T, T) -> Bool,
+  weights: [Int]? = none,
+  strict: Bool = false,
+) -> Chain fails WrongWeightCount | BadComparison {
+  if weights is some(given) and given.size != items.size {
+    fail WrongWeightCount { items: items.size, weights: given.size }
+  }
+
   ranked = ranking.rank(items, before)
-  kept = search.best_chain(ranked.ranks, strict)
-  Chain { kept, strays: strays.find(ranked.order, kept), sorted: ranked.order }
+  search.Found { kept, weight } = search.best_chain(ranked.ranks, weights, strict)
+  Chain { kept, weight, strays: strays.find(ranked.order, kept), sorted: ranked.order }
 }

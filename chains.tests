@@ -37,3 +37,27 @@ test "strays that share a gap are listed in the order that they belong" {
   chain = best([1, 7, 8, 9, 4, 3], less)
   expect chain.strays == [Stray { index: 5, gap: 1 }, Stray { index: 4, gap: 1 }]
 }
+
+test "one heavy item outweighs a longer chain" {
+  chain = best([9, 1, 2, 3], less, weights: [10, 3, 3, 3])
+  expect chain.kept == [0] and chain.weight == 10
+}
+
+test "an item that weighs nothing isn't moved without need, but one that weighs less is" {
+  expect best([1, 2, 3], less, weights: [0, 0, 0]).kept == [0, 1, 2]
+  expect best([1, 2, 3], less, weights: [1, -1, 1]).strays == [Stray { index: 1, gap: 1 }]
+  expect best([1, 2], less, weights: [-1, -1]).kept.is_empty()
+}
+
+test "the largest weights add up exactly" {
+  most = Int.max_value()
+  chain = best([2, 3, 4, 0, 1, 2], less, weights: [most, most, most - 1, most, most, most])
+  expect chain.kept == [3, 4, 5] and chain.weight == i128(most) * 3
+}
+
+test "there has to be a weight for each item" {
+  expect best([1, 2], less, weights: [1]) fails WrongWeightCount { items: 2, weights: 1 }
+  expect best([1, 2], less, weights: []) fails WrongWeightCount { items: 2, weights: 0 }
+  expect best([1], less, weights: [1, 1]) fails WrongWeightCount { items: 1, weights: 2 }
+  expect "{WrongWeightCount { items: 2, weights: 1 }}" == "got 1 weight for 2 items"
+}

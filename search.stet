@@ -4,16 +4,24 @@
 import ./leaders { Ending, Leaders, no_item }
 import ./ranking { rank_limit }
 
-// Returns the indexes of the best chain's items, in rising order.
-pub fn best_chain(ranks: [Int], strict: Bool) -> List<Int> {
+pub data Found { kept: List<Int>, weight: i128 }
+
+// Returns the heaviest chain, and of those the longest. With no weights, each item weighs 1.
+pub fn best_chain(ranks: [Int], weights: [Int]?, strict: Bool) -> Found {
   var leaders = Leaders.new(ranks.size), previous = List.filled(ranks.size, no_item)
   for index, rank in ranks {
     start = leaders.best_below(rank_limit(rank, strict))
     previous[index] = start.last
-    leaders.offer(rank, Ending { weight: start.weight + 1, count: start.count + 1, last: index })
+    weight = if weights is some(given) { given[index] } else { 1 }
+    leaders.offer(rank, Ending {
+      weight: start.weight + weight,
+      count: start.count + 1,
+      last: index,
+    })
   }
 
-  trace_back(previous, leaders.best_below(ranks.size).last)
+  winner = leaders.best_below(ranks.size)
+  Found { kept: trace_back(previous, winner.last), weight: winner.weight }
 }
 
 fn trace_back(previous: [Int], last: Int) -> List<Int> {

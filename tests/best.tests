@@ -18,17 +18,34 @@ fn subsequences(size: Size) -> List<List<Int>> {
   List.filled_by(1 << size, mask => indexes.filter(i => (mask >> i) % 2 == 1))
 }
 
-fn model_best(shelf: [Value], strict: Bool) -> List<Int> {
+// Weights go below zero, and often tie.
+type Weight = Int where -2 <= it <= 4
+data Book { value: Value, weight: Weight }
+type Books = List<Book> where it.size <= 9
+
+fn model_best(shelf: [Value], weights: [Int], strict: Bool) -> List<Int> {
   var winner = List<Int>()
   for picks in subsequences(shelf.size) {
-    if is_in_order(picks.map(i => shelf[i]), strict) and picks.size > winner.size { winner = picks }
+    is_better =
+      (picks.sum(i => weights[i]), picks.size) > (winner.sum(i => weights[i]), winner.size)
+    if is_better and is_in_order(picks.map(i => shelf[i]), strict) { winner = picks }
   }
 
   winner
 }
 
-test "it keeps what the model keeps" (shelf: Shelf, strict: Bool) {
-  expect chains.best(shelf, (a, b) => a < b, strict: strict).kept == model_best(shelf, strict)
+test "it keeps the longest chain" (shelf: Shelf, strict: Bool) {
+  chain = chains.best(shelf, (a, b) => a < b, strict: strict)
+  expect chain.kept == model_best(shelf, List.filled(shelf.size, 1), strict)
+  expect chain.weight == chain.kept.size
+}
+
+test "it keeps the heaviest chain" (books: Books, strict: Bool) {
+  weights = books.map(book => Int(book.weight))
+  chain = chains.best(books, (a, b) => a.value < b.value, weights: weights, strict: strict)
+  expect chain.kept == model_best(books.map(book => book.value), weights, strict)
+  expect chain.weight == chain.kept.sum(i => weights[i])
+  expect reshelve(books.size, chain) == chain.sorted
 }
 
 // Does what a librarian would: takes the strays off the shelf, and puts each one back as directed.
