@@ -9,6 +9,7 @@ import ./search
 import ./strays
 
 pub type Stray = strays.Stray
+pub type Conflict = search.Conflict
 pub type BadComparison = ranking.BadComparison
 
 pub data Chain {
@@ -32,23 +33,44 @@ WrongWeightCount is Shown {
   }
 }
 
+// A required index isn't in the list.
+pub data NoSuchItem { index: Int }
+
+NoSuchItem is Shown {
+  fn text(self) -> Text { "item {@index} is required, but there's no such item" }
+}
+
 // Finds the longest subsequence that's in order, and says where the other items belong. It takes
 // O(n log n) time.
 //
 // - `before(a, b)` says whether a sorts before b, as `a < b` does.
 // - With `weights`, it finds the heaviest subsequence, and the longest of those if several tie.
+// - `required` has the indexes of the items that must stay, in any order.
 // - Equal items are in order, unless `strict` is true.
 pub fn best<T>(
   items: [T],
   before: fn(T, T) -> Bool,
   weights: [Int]? = none,
+  required: [Int] = [],
   strict: Bool = false,
-) -> Chain fails WrongWeightCount | BadComparison {
+) -> Chain fails Conflict | NoSuchItem | WrongWeightCount | BadComparison {
   if weights is some(given) and given.size != items.size {
     fail WrongWeightCount { items: items.size, weights: given.size }
   }
 
+  is_required = mark(required, items.size)
   ranked = ranking.rank(items, before)
-  search.Found { kept, weight } = search.best_chain(ranked.ranks, weights, strict)
+  search.Found { kept, weight } = search.best_chain(ranked.ranks, weights, is_required, strict)
   Chain { kept, weight, strays: strays.find(ranked.order, kept), sorted: ranked.order }
+}
+
+// Returns whether each of the items is required.
+fn mark(required: [Int], item_count: Size) -> List<Bool> fails NoSuchItem {
+  var is_required = List.filled(item_count, false)
+  for index in required {
+    if not 0 <= index < item_count { fail NoSuchItem { index } }
+    is_required[index] = true
+  }
+
+  is_required
 }

@@ -61,3 +61,23 @@ test "there has to be a weight for each item" {
   expect best([1], less, weights: [1, 1]) fails WrongWeightCount { items: 1, weights: 2 }
   expect "{WrongWeightCount { items: 2, weights: 1 }}" == "got 1 weight for 2 items"
 }
+
+test "a required item stays, whatever that costs" {
+  expect best([10, 80, 20, 30, 90], less, required: [1]).kept == [0, 1, 4]
+  expect best([1, 2, 3], less, weights: [1, -5, 1], required: [1]).weight == -3
+}
+
+test "required items can be given in any order, and more than once" {
+  expect best([10, 80, 20, 30, 90], less, required: [4, 1, 4]).kept == [0, 1, 4]
+}
+
+test "required items that contradict each other are reported as a pair" {
+  expect best([10, 80, 20, 30], less, required: [3, 0, 1]) fails Conflict { first: 1, second: 3 }
+  expect best([7, 7], less, required: [0, 1]).kept == [0, 1]
+  expect best([7, 7], less, required: [0, 1], strict: true) fails Conflict { first: 0, second: 1 }
+}
+
+test "a required item has to exist" {
+  index = each(-1, 2, Int.min_value(), Int.max_value())
+  expect best([1, 2], less, required: [0, index]) fails NoSuchItem { index }
+}

@@ -16,29 +16,39 @@ pub fn Ending.beats(self, other: Ending) -> Bool {
   @last < other.last
 }
 
-// Each node has the best chain that ends at a rank from `first_rank(node)` to `node` itself.
-pub type Leaders { nodes: List<Ending> }
+pub type Leaders {
+  // The chain that every later one has to extend. Those that don't end after it are forgotten.
+  pub readonly anchor: Ending,
+  // Each node has the best chain that ends at a rank from `first_rank(node)` to `node` itself.
+  nodes: List<Ending>,
+}
 
 pub fn Leaders.new(rank_count: Size) -> Leaders {
-  Leaders { nodes: List.filled(rank_count, empty_chain) }
+  Leaders { anchor: empty_chain, nodes: List.filled(rank_count, empty_chain) }
 }
+
+// Forgets every chain but this one, which has to end after them all. That makes each node stale
+// without visiting it, so a list with many required items is no slower.
+pub fn Leaders.restart_from(edit self, anchor: Ending) { @anchor = anchor }
 
 // Records a chain whose last item has this rank.
 pub fn Leaders.offer(edit self, rank: Size, ending: Ending) {
   var node = rank
   while node < @nodes.size {
-    if ending.beats(@nodes[node]) { @nodes[node] = ending }
+    held = @nodes[node]
+    if held.last <= @anchor.last or ending.beats(held) { @nodes[node] = ending }
     node = next_wider(node)
   }
 }
 
-// Returns the best of the empty chain and those whose rank is below the limit.
+// Returns the best of the anchor and the later chains whose rank is below the limit.
 pub fn Leaders.best_below(self, limit: Size) -> Ending {
   require limit <= @nodes.size
 
-  var best = empty_chain, end = limit
+  var best = @anchor, end = limit
   while end > 0 {
-    if @nodes[end - 1].beats(best) { best = @nodes[end - 1] }
+    held = @nodes[end - 1]
+    if held.last > @anchor.last and held.beats(best) { best = held }
     end = first_rank(end - 1)
   }
 

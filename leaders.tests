@@ -1,15 +1,25 @@
 type Rank = Int where 0 <= it < 21
-data Offer { rank: Rank, weight: i8, count: u8 }
+type Step = offer(Rank) | restart
+data Move { step: Step, weight: i8, count: u8 }
 
-test "it agrees with a search of every offer" (offers: List<Offer>) {
-  var leaders = Leaders.new(21), seen = List<(Rank, Ending)>()
-  for last, offer in offers {
-    ending = Ending { weight: offer.weight, count: offer.count, last }
-    leaders.offer(offer.rank, ending)
-    seen.push((offer.rank, ending))
+test "it agrees with a search of every offer since the last restart" (moves: List<Move>) {
+  var leaders = Leaders.new(21), anchor = empty_chain, seen = List<(Rank, Ending)>()
+  for last, move in moves {
+    ending = Ending { weight: move.weight, count: move.count, last }
+    match move.step {
+      :offer(rank) => {
+        leaders.offer(rank, ending)
+        seen.push((rank, ending))
+      }
+      :restart => {
+        leaders.restart_from(ending)
+        anchor = ending
+        seen.clear()
+      }
+    }
 
     for limit in 0..=21 {
-      var candidates = [empty_chain].list()
+      var candidates: List<Ending> = [anchor]
       for (rank, earlier) in seen {
         if rank < limit { candidates.push(earlier) }
       }

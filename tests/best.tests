@@ -23,12 +23,17 @@ type Weight = Int where -2 <= it <= 4
 data Book { value: Value, weight: Weight }
 type Books = List<Book> where it.size <= 9
 
-fn model_best(shelf: [Value], weights: [Int], strict: Bool) -> List<Int> {
-  var winner = List<Int>()
-  for picks in subsequences(shelf.size) {
+// Returns none if no chain has all the required items.
+fn model_best(shelf: [Value], weights: [Int], required: [Int], strict: Bool) -> List<Int>? {
+  allowed = subsequences(shelf.size).filter(picks => {
+    is_in_order(picks.map(i => shelf[i]), strict) and required.all(i => picks.has(i))
+  })
+
+  var winner = copy try allowed.first()
+  for picks in allowed {
     is_better =
       (picks.sum(i => weights[i]), picks.size) > (winner.sum(i => weights[i]), winner.size)
-    if is_better and is_in_order(picks.map(i => shelf[i]), strict) { winner = picks }
+    if is_better { winner = picks }
   }
 
   winner
@@ -36,16 +41,61 @@ fn model_best(shelf: [Value], weights: [Int], strict: Bool) -> List<Int> {
 
 test "it keeps the longest chain" (shelf: Shelf, strict: Bool) {
   chain = chains.best(shelf, (a, b) => a < b, strict: strict)
-  expect chain.kept == model_best(shelf, List.filled(shelf.size, 1), strict)
+  expect chain.kept == model_best(shelf, List.filled(shelf.size, 1), [], strict)
   expect chain.weight == chain.kept.size
 }
 
 test "it keeps the heaviest chain" (books: Books, strict: Bool) {
   weights = books.map(book => Int(book.weight))
   chain = chains.best(books, (a, b) => a.value < b.value, weights: weights, strict: strict)
-  expect chain.kept == model_best(books.map(book => book.value), weights, strict)
+  expect chain.kept == model_best(books.map(book => book.value), weights, [], strict)
   expect chain.weight == chain.kept.sum(i => weights[i])
   expect reshelve(books.size, chain) == chain.sorted
+}
+
+fn check_against_model(shelf: [Value], weights: [Int], required: [Int], strict: Bool) {
+  expected = model_best(shelf, weights, required, strict)
+  chain = chains.best(
+    shelf,
+    (a, b) => a < b,
+    weights,
+    required,
+    strict,
+  ) catch chains.Conflict(pair) {
+    expect expected is none
+    expect required.has(pair.first) and required.has(pair.second) and pair.first < pair.second
+    expect not is_in_order([shelf[pair.first], shelf[pair.second]], strict)
+    return
+  }
+
+  expect chain.kept == expected
+  expect chain.weight == chain.kept.sum(i => weights[i])
+  expect reshelve(shelf.size, chain) == chain.sorted
+}
+
+type Picks = List<u8> where it.size <= 3
+
+test "it keeps the best chain that has the required items" (
+  books: Books,
+  picks: Picks,
+  strict: Bool,
+) {
+  required = if books.is_empty() { List<Int>() } else { picks.map(pick => Int(pick) % books.size) }
+  check_against_model(
+    books.map(book => book.value),
+    books.map(book => Int(book.weight)),
+    required,
+    strict,
+  )
+}
+
+test "it agrees with the model on every list of four, whichever items are required" {
+  strict = each(false, true)
+  weights = each([1, 1, 1, 1], [2, -1, 0, 1], [-1, 1, 3, -2])
+  for digits in 0..81 {
+    shelf = [1, 3, 9, 27].map(place => Value(digits / place % 3))
+    for required in subsequences(4) { check_against_model(shelf, weights, required, strict) }
+  }
 }
 
 // Does what a librarian would: takes the strays off the shelf, and puts each one back as directed.
