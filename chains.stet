@@ -1,9 +1,11 @@
-// Finds the best subsequence of a list that's already in order.
+// Finds the best subsequence of a list that's already in order, says where the other items belong,
+// and splits a list into the fewest ordered piles.
 //
 // Items are always named by their index in the caller's list, so they're never copied.
 
 pub module
 
+import ./patience
 import ./ranking
 import ./search
 import ./strays
@@ -62,6 +64,13 @@ pub fn best<T>(
   ranked = ranking.rank(items, before)
   search.Found { kept, weight } = search.best_chain(ranked.ranks, weights, is_required, strict)
   Chain { kept, weight, strays: strays.find(ranked.order, kept), sorted: ranked.order }
+}
+
+// Splits a list into the fewest subsequences that are each in order, and returns their indexes. It
+// takes O(n log n) time. `before` and `strict` are as they are for `best`.
+pub fn piles<T>(items: [T], before: fn(T, T) -> Bool, strict: Bool = false) -> List<List<Int>>
+    fails BadComparison {
+  patience.deal(ranking.rank(items, before).ranks, strict)
 }
 
 // Returns whether each of the items is required.

@@ -81,3 +81,13 @@ test "a required item has to exist" {
   index = each(-1, 2, Int.min_value(), Int.max_value())
   expect best([1, 2], less, required: [0, index]) fails NoSuchItem { index }
 }
+
+test "each item goes on the first pile that it may follow" {
+  expect piles([10, 80, 20, 30, 5, 90], less) == [[0, 1, 5], [2, 3], [4]]
+  expect piles(List<Int>(), less).is_empty()
+}
+
+test "equal items share a pile, unless the piles have to be strict" {
+  expect piles([4, 4, 4], less) == [[0, 1, 2]]
+  expect piles([4, 4, 4], less, strict: true) == [[0], [1], [2]]
+}

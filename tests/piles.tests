@@ -1,0 +1,44 @@
+// Compares `piles` with a model that tries every split.
+
+import chains
+
+type Value = Int where 0 <= it <= 5
+type Shelf = List<Value> where it.size <= 8
+
+fn may_follow(earlier: Int, later: Int, strict: Bool) -> Bool {
+  if strict { earlier < later } else { earlier <= later }
+}
+
+// The fewest piles that hold the rest of a shelf, given the last value of each pile so far.
+fn fewest_piles(tops: [Int], rest: [Value], strict: Bool) -> Int {
+  value = rest.first() else return tops.size
+  var fewest = fewest_piles(tops + [Int(value)], rest[1..], strict)
+  for pile, top in tops {
+    if may_follow(top, value, strict) {
+      var next = copy tops
+      next[pile] = value
+      fewest = min(fewest, fewest_piles(next, rest[1..], strict))
+    }
+  }
+
+  fewest
+}
+
+test "no split has fewer piles" (shelf: Shelf, strict: Bool) {
+  expect chains.piles(shelf, (a, b) => a < b, strict).size == fewest_piles([], shelf, strict)
+}
+
+test "every item is in one pile, and each pile is in order" (shelf: List<Value>, strict: Bool) {
+  piles = chains.piles(shelf, (a, b) => a < b, strict)
+  expect piles.flatten().sorted() == List.filled_by(shelf.size, i => i)
+  for pile in piles {
+    expect pile.is_sorted()
+    expect every i in 1..pile.size { may_follow(shelf[pile[i - 1]], shelf[pile[i]], strict) }
+  }
+}
+
+// Dilworth's theorem, which reaches longer lists than the model can.
+test "there's a pile for each item of the longest falling chain" (shelf: List<i8>, strict: Bool) {
+  falling = chains.best(shelf, (a, b) => a > b, strict: not strict)
+  expect chains.piles(shelf, (a, b) => a < b, strict).size == falling.kept.size
+}
