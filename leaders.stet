@@ -16,37 +16,95 @@ pub fn Ending.beats(self, other: Ending) -> Bool {
   @last < other.last
 }
 
+pub data Offer { rank: Size, ending: Ending }
+
 pub type Leaders {
   // The chain that every later one has to extend. Those that don't end after it are forgotten.
   pub readonly anchor: Ending,
   // Each node has the best chain that ends at a rank from `first_rank(node)` to `node` itself.
   nodes: List<Ending>,
+  // What has been offered since the anchor was set.
+  pub readonly offers: ProofOnly<List<Offer>>,
 }
+  claim every offer in @offers { offer.ending.last > @anchor.last }
+  // A node that isn't stale holds an offer.
+  claim every node, held in @nodes {
+    held.last <= @anchor.last
+      or any offer in @offers { offer.ending == held and offer.rank <= node }
+  }
+  // No offer beats a node that covers its rank.
+  claim every offer in @offers {
+    every node, held in @nodes {
+      if covers(node, offer.rank) { held.last > @anchor.last and not offer.ending.beats(held) }
+    }
+  }
+
+pub spec fn Leaders.rank_count(self) -> Int { @nodes.size }
 
 pub fn Leaders.new(rank_count: Size) -> Leaders {
-  Leaders { anchor: empty_chain, nodes: List.filled(rank_count, empty_chain) }
+  claim result.rank_count() == rank_count
+  claim result.anchor == empty_chain and result.offers.is_empty()
+
+  Leaders {
+    anchor: empty_chain,
+    nodes: List.filled(rank_count, empty_chain),
+    offers: proof_only([]),
+  }
 }
 
 // Forgets every chain but this one, which has to end after them all. That makes each node stale
 // without visiting it, so a list with many required items is no slower.
-pub fn Leaders.restart_from(edit self, anchor: Ending) { @anchor = anchor }
+pub fn Leaders.restart_from(edit self, anchor: Ending) {
+  proved require anchor.last > @anchor.last
+  proved require every offer in @offers { anchor.last > offer.ending.last }
+  claim @rank_count() == (old self).rank_count()
+  claim @anchor == anchor and @offers.is_empty()
+
+  @anchor = anchor
+  @offers = proof_only([])
+}
 
 // Records a chain whose last item has this rank.
 pub fn Leaders.offer(edit self, rank: Size, ending: Ending) {
+  proved require ending.last > @anchor.last
+  claim @rank_count() == (old self).rank_count() and @anchor == old @anchor
+  claim @offers == old @offers + [Offer { rank, ending }]
+
   var node = rank
   while node < @nodes.size {
+    invariant @nodes.size == old @nodes.size and covers(node, rank)
+    invariant every at, was in old @nodes {
+      is_replaced =
+        at < node and covers(at, rank) and (was.last <= @anchor.last or ending.beats(was))
+      @nodes[at] == if is_replaced { ending } else { was }
+    }
+
     held = @nodes[node]
     if held.last <= @anchor.last or ending.beats(held) { @nodes[node] = ending }
     node = next_wider(node)
   }
+
+  @offers = proof_only(@offers + [Offer { rank, ending }])
 }
 
 // Returns the best of the anchor and the later chains whose rank is below the limit.
 pub fn Leaders.best_below(self, limit: Size) -> Ending {
   require limit <= @nodes.size
+  claim result == @anchor or any offer in @offers { offer.ending == result and offer.rank < limit }
+  claim not @anchor.beats(result)
+  claim every offer in @offers {
+    if offer.rank < limit { not offer.ending.beats(result) }
+  }
 
   var best = @anchor, end = limit
   while end > 0 {
+    invariant end <= limit and not @anchor.beats(best)
+    invariant best == @anchor
+      or any offer in @offers { offer.ending == best and offer.rank < limit }
+    invariant every offer in @offers {
+      if end <= offer.rank < limit { not offer.ending.beats(best) }
+    }
+
     held = @nodes[end - 1]
     if held.last > @anchor.last and held.beats(best) { best = held }
     end = first_rank(end - 1)
@@ -55,8 +113,22 @@ pub fn Leaders.best_below(self, limit: Size) -> Ending {
   best
 }
 
-// The lowest rank that a node covers.
-fn first_rank(node: Size) -> Size { node & (node + 1) }
+spec fn covers(node: Size, rank: Int) -> Bool { first_rank(node) <= rank <= node }
 
-// The next node that covers all of this one's ranks.
-fn next_wider(node: Size) -> Size { node | (node + 1) }
+// The lowest rank that a node covers.
+fn first_rank(node: Size) -> Int {
+  claim 0 <= result <= node
+
+  node & (node + 1)
+}
+
+// The next node that covers all of this one's ranks. Those in between cover none of them.
+fn next_wider(node: Size) -> Size {
+  require node < 1 << 48
+  claim result > node and first_rank(result) <= first_rank(node)
+  claim every between: Size {
+    if node < between < result { first_rank(between) > node }
+  }
+
+  node | (node + 1)
+}
