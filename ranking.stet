@@ -19,9 +19,36 @@ BadComparison is Shown {
 }
 
 pub fn rank<T>(items: [T], before: fn(T, T) -> Bool) -> Ranking fails BadComparison {
+  claim if is_strict_weak_order(items, before) {
+    succeeds and are_ranks_of(result.ranks, items, before)
+  }
+
+  claim if succeeds { result.ranks.size == items.size and are_ranks(result.ranks) }
+  claim if succeeds {
+    lists_each_index(result.order, items.size) and is_by_rank(result.order, result.ranks)
+  }
+
   order = items.sorted_indexes(before)
   var ranks = List.filled(items.size, 0), current = 0
   for at in 1..order.size {
+    invariant ranks.size == items.size and 0 <= current < at and are_ranks(ranks)
+    invariant order.size == 0 or ranks[order[at - 1]] == current
+    invariant every j in 0..at {
+      if j < order.size { ranks[order[j]] <= current }
+    }
+
+    invariant every j in 0..min(at, order.size) {
+      every i in 0..j { sorts_before(ranks, order[i], order[j]) }
+    }
+
+    invariant if is_strict_weak_order(items, before) {
+      every j in 0..min(at, order.size) {
+        every i in 0..j {
+          (ranks[order[i]] < ranks[order[j]]) == before(items[order[i]], items[order[j]])
+        }
+      }
+    }
+
     (first, second) = (order[at - 1], order[at])
 
     // A comparison such as <= would give equal items different ranks, and a wrong answer would
@@ -43,4 +70,36 @@ pub fn rank<T>(items: [T], before: fn(T, T) -> Bool) -> Ranking fails BadCompari
 // An item may follow those whose rank is below this limit.
 pub fn rank_limit(rank: Int, strict: Bool) -> Int {
   if strict { rank } else { rank + 1 }
+}
+
+pub spec fn are_ranks(ranks: [Int]) -> Bool {
+  every rank in ranks { 0 <= rank < ranks.size }
+}
+
+// The ranks compare just as the items do.
+pub spec fn are_ranks_of<T: Exact>(ranks: [Int], items: [T], before: fn(T, T) -> Bool) -> Bool {
+  ranks.size == items.size and every i in 0..items.size {
+    every j in 0..items.size { (ranks[i] < ranks[j]) == before(items[i], items[j]) }
+  }
+}
+
+// The list has each number from 0 up to `count` once, and nothing else.
+pub spec fn lists_each_index(indexes: [Int], count: Int) -> Bool {
+  indexes.size == count
+    and (every index in indexes { 0 <= index < count })
+    and (every index in 0..count { indexes.has(index) })
+    and indexes.all_distinct(index => index)
+}
+
+// Item a has a lower rank than item b, or the same rank and a lower index.
+pub spec fn sorts_before(ranks: [Int], a: Int, b: Int) -> Bool {
+  0 <= a < ranks.size
+    and 0 <= b < ranks.size
+    and (ranks[a] < ranks[b] or (ranks[a] == ranks[b] and a < b))
+}
+
+pub spec fn is_by_rank(indexes: [Int], ranks: [Int]) -> Bool {
+  every j in 0..indexes.size {
+    every i in 0..j { sorts_before(ranks, indexes[i], indexes[j]) }
+  }
 }

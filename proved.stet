@@ -1,0 +1,15 @@
+// This file is only here for its proofs. A generic function is proved for the types and closures
+// that the package gives it, so these calls give it every possible comparison: one that looks its
+// answers up in a table. Each item is a row's number, and rows may repeat.
+
+import ./chains { Chain }
+
+pub type Table = Set<(Int, Int)>
+
+pub fn best(items: [Int], table: Table, weights: [Int]?, required: [Int], strict: Bool) -> Chain {
+  chains.best(items, (a, b) => table.has((a, b)), weights, required, strict)
+}
+
+pub fn piles(items: [Int], table: Table, strict: Bool) -> List<List<Int>> {
+  chains.piles(items, (a, b) => table.has((a, b)), strict)
+}
