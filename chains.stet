@@ -62,7 +62,8 @@ pub fn best<T>(
 
   is_required = mark(required, items.size)
   ranked = ranking.rank(items, before)
-  search.Found { kept, weight } = search.best_chain(ranked.ranks, weights, is_required, strict)
+  task = search.Task { ranks: ranked.ranks, weights, is_required, strict }
+  search.Found { kept, weight } = search.best_chain(task)
   Chain { kept, weight, strays: strays.find(ranked.order, kept), sorted: ranked.order }
 }
 

@@ -103,3 +103,16 @@ pub spec fn is_by_rank(indexes: [Int], ranks: [Int]) -> Bool {
     every i in 0..j { sorts_before(ranks, indexes[i], indexes[j]) }
   }
 }
+
+// Item `later` stands after item `earlier`, and the two are in order.
+pub spec fn follows(ranks: [Int], strict: Bool, earlier: Int, later: Int) -> Bool {
+  0 <= earlier < later < ranks.size
+    and if strict { ranks[earlier] < ranks[later] } else { ranks[earlier] <= ranks[later] }
+}
+
+// The picks are the indexes of a subsequence that's in order.
+pub spec fn is_chain(ranks: [Int], strict: Bool, picks: [Int]) -> Bool {
+  (every pick in picks { 0 <= pick < ranks.size }) and every j in 0..picks.size {
+    every i in 0..j { follows(ranks, strict, picks[i], picks[j]) }
+  }
+}

@@ -1,8 +1,13 @@
 // Finds the best chain in a list of ranks. Each item in turn extends the best chain that it may
 // follow, and the best of all is then traced back from its last item.
 
-import ./leaders { Ending, Leaders, no_item }
-import ./ranking { rank_limit }
+part proofs/search
+
+import ./leaders { Ending, Leaders, empty_chain, no_item }
+import ./ranking { are_ranks, follows, is_chain, rank_limit }
+
+// With no weights, each item weighs 1.
+pub data Task { ranks: [Int], weights: [Int]?, is_required: [Bool], strict: Bool }
 
 pub data Found { kept: List<Int>, weight: i128 }
 
@@ -16,39 +21,146 @@ Conflict is Shown {
   }
 }
 
-// Returns the heaviest chain that has the required items, and of those the longest. With no
-// weights, each item weighs 1.
-pub fn best_chain(ranks: [Int], weights: [Int]?, is_required: [Bool], strict: Bool) -> Found
-    fails Conflict {
+// Returns the heaviest chain that has the required items, and of those the longest.
+pub fn best_chain(task: Task) -> Found fails Conflict {
+  proved require task.is_valid()
+  claim if succeeds {
+    task.allows(result.kept) and result.weight == task.total(result.kept)
+  }
+
+  claim if succeeds {
+    every other: List<Int> {
+      if task.allows(other) { task.is_no_better(other, result.weight, result.kept.size) }
+    }
+  }
+
+  claim if fails Conflict { first, second } { task.conflicts(first, second) }
+
+  Table { previous, winner, endings } = fill_table(task)
+  proof traced_chain_is_allowed(task, previous, endings, winner.last)
+  prove every other: List<Int> {
+    if task.allows(other) { task.is_no_better(other, winner.weight, winner.count) }
+  } by {
+    no_chain_beats_the_winner(task, endings, winner, other)
+  }
+
+  Found { kept: trace_back(previous, winner.last), weight: winner.weight }
+}
+
+data Table {
+  // For each item, the one before it in the best chain that ends with it.
+  previous: List<Int>,
+  winner: Ending,
+  // For each item, that best chain, or none if a required item rules out every such chain.
+  endings: ProofOnly<List<Ending?>>,
+}
+
+fn fill_table(task: Task) -> Table fails Conflict {
+  proved require task.is_valid()
+  claim if succeeds {
+    result.endings.size == task.ranks.size
+      and result.previous.size == task.ranks.size
+      and are_real(task, result.previous, result.endings)
+      and are_best(task, result.endings)
+      and is_winner(task, result.endings, result.winner)
+  }
+
+  claim if succeeds {
+    every index, earlier in result.previous { no_item <= earlier < index }
+  }
+
+  claim if fails Conflict { first, second } { task.conflicts(first, second) }
+
+  ranks = task.ranks
   var leaders = Leaders.new(ranks.size), previous = List.filled(ranks.size, no_item)
+  spec var endings = List<Ending?>()
   for index, rank in ranks {
-    limit = rank_limit(rank, strict)
+    invariant endings.size == index and previous.size == ranks.size
+    invariant leaders.rank_count() == ranks.size
+    invariant every at, earlier in previous { no_item <= earlier < at }
+    invariant is_anchor(task, endings, leaders.anchor)
+    invariant are_offered(task, endings, leaders)
+    invariant are_real(task, previous, endings)
+    invariant are_best(task, endings)
+
+    limit = rank_limit(rank, task.strict)
 
     // Every chain from here on passes through the latest required item.
     latest_required = leaders.anchor.last
     if latest_required != no_item and ranks[latest_required] >= limit {
-      if is_required[index] { fail Conflict { first: latest_required, second: index } }
+      if task.is_required[index] { fail Conflict { first: latest_required, second: index } }
+      spec endings += [none]
       continue
     }
 
     start = leaders.best_below(limit)
     previous[index] = start.last
-    weight = if weights is some(given) { given[index] } else { 1 }
-    ending = Ending { weight: start.weight + weight, count: start.count + 1, last: index }
-    if is_required[index] { leaders.restart_from(ending) } else { leaders.offer(rank, ending) }
+    ending = Ending {
+      weight: start.weight + task.weight(index),
+      count: start.count + 1,
+      last: index,
+    }
+
+    spec endings += [some(ending)]
+    if task.is_required[index] { leaders.restart_from(ending) } else { leaders.offer(rank, ending) }
   }
 
-  winner = leaders.best_below(ranks.size)
-  Found { kept: trace_back(previous, winner.last), weight: winner.weight }
+  Table { previous, winner: leaders.best_below(ranks.size), endings: proof_only(endings) }
+}
+
+fn Task.weight(self, index: Int) -> Int {
+  if @weights is some(weights) { weights[index] } else { 1 }
 }
 
 fn trace_back(previous: [Int], last: Int) -> List<Int> {
+  proved require no_item <= last < previous.size
+  proved require every index, earlier in previous { no_item <= earlier < index }
+  claim result == traced(previous, last)
+
   var chain = List<Int>(), index = last
   while index != no_item {
+    invariant no_item <= index < previous.size
+    invariant traced(previous, index) + chain.reversed() == traced(previous, last)
+
     chain.push(index)
     index = previous[index]
   }
 
   chain.reverse()
   chain
+}
+
+pub spec fn Task.is_valid(self) -> Bool {
+  are_ranks(@ranks)
+    and @is_required.size == @ranks.size
+    and if @weights is some(weights) { weights.size == @ranks.size }
+}
+
+// The picks are a chain that has every required item.
+pub spec fn Task.allows(self, picks: [Int]) -> Bool { @allows_up_to(picks, @ranks.size) }
+
+// The same, for just the items before `end`.
+pub spec fn Task.allows_up_to(self, picks: [Int], end: Int) -> Bool {
+  is_chain(@ranks, @strict, picks)
+    and (every pick in picks { pick < end })
+    and every index, is_required in @is_required {
+      if is_required and index < end { picks.has(index) }
+    }
+}
+
+pub spec fn Task.total(self, picks: [Int]) -> Int { picks.sum(pick => weight_at(@weights, pick)) }
+
+pub spec fn weight_at(weights: [Int]?, index: Int) -> Int {
+  if weights is some(given) { given.get(index) else 0 } else { 1 }
+}
+
+pub spec fn Task.is_no_better(self, picks: [Int], weight: Int, count: Int) -> Bool {
+  @total(picks) < weight or (@total(picks) == weight and picks.size <= count)
+}
+
+pub spec fn Task.conflicts(self, first: Int, second: Int) -> Bool {
+  0 <= first < second < @is_required.size
+    and @is_required[first]
+    and @is_required[second]
+    and not follows(@ranks, @strict, first, second)
 }
