@@ -6,9 +6,9 @@
 pub module
 
 import ./patience
-import ./ranking
+import ./ranking { lists_each_index }
 import ./search
-import ./strays
+import ./strays { reshelved }
 
 pub type Stray = strays.Stray
 pub type Conflict = search.Conflict
@@ -56,6 +56,57 @@ pub fn best<T>(
   required: [Int] = [],
   strict: Bool = false,
 ) -> Chain fails Conflict | NoSuchItem | WrongWeightCount | BadComparison {
+  spec is_valid_order = is_strict_weak_order(items, before)
+
+  // The kept items are in order, and include the required ones.
+  claim if is_valid_order and succeeds {
+    is_in_order(items, before, strict, result.kept) and has_all(result.kept, required)
+  }
+
+  claim if succeeds { result.weight == total(weights, result.kept) }
+
+  // No other such subsequence is heavier, or as heavy and longer.
+  claim if is_valid_order and succeeds {
+    every other: List<Int> {
+      if is_in_order(items, before, strict, other) and has_all(other, required) {
+        total(weights, other) < result.weight
+          or (total(weights, other) == result.weight and other.size <= result.kept.size)
+      }
+    }
+  }
+
+  // With no weights, none has fewer strays.
+  claim if is_valid_order and succeeds and weights is none {
+    every other: List<Int> {
+      if is_in_order(items, before, strict, other) and has_all(other, required) {
+        result.strays.size <= items.size - other.size
+      }
+    }
+  }
+
+  // Following the directions gives `sorted`, and no item is lost or doubled, even if the
+  // comparison is nonsense.
+  claim if succeeds {
+    reshelved(result.kept, result.strays) == result.sorted
+      and result.kept.size + result.strays.size == items.size
+      and lists_each_index(result.sorted, items.size)
+  }
+
+  claim if is_valid_order and succeeds { is_stably_sorted(items, before, result.sorted) }
+
+  // A conflict names two required items that no ordered subsequence could both have.
+  claim if is_valid_order and fails Conflict { first, second } {
+    required.has(first)
+      and required.has(second)
+      and 0 <= first < second < items.size
+      and not may_follow(items[first], items[second], before, strict)
+  }
+
+  // It only fails in other ways if its arguments are wrong.
+  claim if fails NoSuchItem { index } { required.has(index) and not 0 <= index < items.size }
+  claim (fails WrongWeightCount) == (weights is some(given) and given.size != items.size)
+  claim if fails BadComparison(_) { not is_valid_order }
+
   if weights is some(given) and given.size != items.size {
     fail WrongWeightCount { items: items.size, weights: given.size }
   }
@@ -64,7 +115,7 @@ pub fn best<T>(
   ranked = ranking.rank(items, before)
   task = search.Task { ranks: ranked.ranks, weights, is_required, strict }
   search.Found { kept, weight } = search.best_chain(task)
-  Chain { kept, weight, strays: strays.find(ranked.order, kept), sorted: ranked.order }
+  Chain { kept, weight, strays: strays.find(ranked, kept), sorted: ranked.order }
 }
 
 // Splits a list into the fewest subsequences that are each in order, and returns their indexes. It
@@ -76,6 +127,14 @@ pub fn piles<T>(items: [T], before: fn(T, T) -> Bool, strict: Bool = false) -> L
 
 // Returns whether each of the items is required.
 fn mark(required: [Int], item_count: Size) -> List<Bool> fails NoSuchItem {
+  claim if succeeds {
+    result.size == item_count
+      and (every index in required { 0 <= index < item_count })
+      and every index, is_required in result { is_required == required.has(index) }
+  }
+
+  claim if fails NoSuchItem { index } { required.has(index) and not 0 <= index < item_count }
+
   var is_required = List.filled(item_count, false)
   for index in required {
     if not 0 <= index < item_count { fail NoSuchItem { index } }
@@ -83,4 +142,52 @@ fn mark(required: [Int], item_count: Size) -> List<Bool> fails NoSuchItem {
   }
 
   is_required
+}
+
+// The claims above are written in terms of these definitions, which are never compiled.
+
+pub spec fn may_follow<T: Exact>(
+  earlier: T,
+  later: T,
+  before: fn(T, T) -> Bool,
+  strict: Bool,
+) -> Bool {
+  if strict { before(earlier, later) } else { not before(later, earlier) }
+}
+
+// The picks are the indexes of a subsequence, and each of its items may follow all the earlier
+// ones.
+pub spec fn is_in_order<T: Exact>(
+  items: [T],
+  before: fn(T, T) -> Bool,
+  strict: Bool,
+  picks: [Int],
+) -> Bool {
+  (every pick in picks { 0 <= pick < items.size }) and every j in 0..picks.size {
+    every i in 0..j {
+      picks[i] < picks[j] and may_follow(items[picks[i]], items[picks[j]], before, strict)
+    }
+  }
+}
+
+pub spec fn has_all(picks: [Int], required: [Int]) -> Bool {
+  every index in required { picks.has(index) }
+}
+
+pub spec fn total(weights: [Int]?, picks: [Int]) -> Int {
+  if weights is some(given) { picks.sum(pick => given.get(pick) else 0) } else { picks.size }
+}
+
+// No item comes before one to its left, and equal items are in the order that they were given.
+pub spec fn is_stably_sorted<T: Exact>(
+  items: [T],
+  before: fn(T, T) -> Bool,
+  indexes: [Int],
+) -> Bool {
+  (every index in indexes { 0 <= index < items.size }) and every j in 0..indexes.size {
+    every i in 0..j {
+      (left, right) = (items[indexes[i]], items[indexes[j]])
+      not before(right, left) and (before(left, right) or indexes[i] < indexes[j])
+    }
+  }
 }
