@@ -5,7 +5,7 @@
 
 pub module
 
-import ./patience
+import ./patience { are_disjoint, cover }
 import ./ranking { lists_each_index }
 import ./search
 import ./strays { reshelved }
@@ -122,6 +122,24 @@ pub fn best<T>(
 // takes O(n log n) time. `before` and `strict` are as they are for `best`.
 pub fn piles<T>(items: [T], before: fn(T, T) -> Bool, strict: Bool = false) -> List<List<Int>>
     fails BadComparison {
+  spec is_valid_order = is_strict_weak_order(items, before)
+
+  // Each item is in exactly one pile, and each pile is in order.
+  claim if succeeds { cover(result, items.size) and are_disjoint(result) }
+  claim if is_valid_order {
+    succeeds and every pile in result { is_in_order(items, before, strict, pile) }
+  }
+
+  // No split has fewer piles.
+  claim if is_valid_order and succeeds {
+    every other: List<List<Int>> {
+      if cover(other, items.size)
+          and every pile in other { is_in_order(items, before, strict, pile) } {
+        result.size <= other.size
+      }
+    }
+  }
+
   patience.deal(ranking.rank(items, before).ranks, strict)
 }
 
