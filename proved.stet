@@ -7,9 +7,15 @@ import ./chains { Chain }
 pub type Table = Set<(Int, Int)>
 
 pub fn best(items: [Int], table: Table, weights: [Int]?, required: [Int], strict: Bool) -> Chain {
+  claim never panics
+  claim terminates
+
   chains.best(items, (a, b) => table.has((a, b)), weights, required, strict)
 }
 
 pub fn piles(items: [Int], table: Table, strict: Bool) -> List<List<Int>> {
+  claim never panics
+  claim terminates
+
   chains.piles(items, (a, b) => table.has((a, b)), strict)
 }

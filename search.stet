@@ -82,6 +82,9 @@ fn fill_table(task: Task) -> Table fails Conflict {
     invariant are_offered(task, endings, leaders)
     invariant are_real(task, previous, endings)
     invariant are_best(task, endings)
+    invariant every at, entry in endings {
+      if entry is some(ending) { has_room(ending, at + 1) }
+    }
 
     limit = rank_limit(rank, task.strict)
 
@@ -94,6 +97,7 @@ fn fill_table(task: Task) -> Table fails Conflict {
     }
 
     start = leaders.best_below(limit)
+    prove has_room(start, index)
     previous[index] = start.last
     ending = Ending {
       weight: start.weight + task.weight(index),
@@ -109,6 +113,8 @@ fn fill_table(task: Task) -> Table fails Conflict {
 }
 
 fn Task.weight(self, index: Int) -> Int {
+  proved require @is_valid() and 0 <= index < @ranks.size
+
   if @weights is some(weights) { weights[index] } else { 1 }
 }
 

@@ -87,6 +87,11 @@ spec fn are_offered(task: Task, endings: [Ending?], leaders: Leaders) -> Bool {
     }
 }
 
+// A chain of at most `size` items is far too light to overflow an i128.
+spec fn has_room(ending: Ending, size: Int) -> Bool {
+  0 <= ending.count <= size and -size * (1 << 63) <= ending.weight <= size * (1 << 63)
+}
+
 // The chain that `previous` leads back along, from its last item.
 spec fn traced(previous: [Int], last: Int) -> List<Int> {
   decreases last + 1
