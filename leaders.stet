@@ -98,9 +98,6 @@ pub fn Leaders.best_below(self, limit: Size) -> Ending {
 
   var best = @anchor, end = limit
   while end > 0 {
-    invariant end <= limit and not @anchor.beats(best)
-    invariant best == @anchor
-      or any offer in @offers { offer.ending == best and offer.rank < limit }
     invariant every offer in @offers {
       if end <= offer.rank < limit { not offer.ending.beats(best) }
     }

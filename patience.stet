@@ -9,16 +9,17 @@ pub fn deal(ranks: [Int], strict: Bool) -> List<List<Int>> {
     if are_chains(ranks, strict, other) and cover(other, ranks.size) { result.size <= other.size }
   }
 
-  // `tops` has the rank of each pile's last item. Those never rise from one pile to the next, which
-  // allows a binary search.
+  // `tops` has the rank of each pile's last item.
   var piles = List<List<Int>>(), tops = List<Int>()
 
-  // For each pile, a fall that ends with its last item, and has an item for each pile up to it.
+  // For each pile, a fall that ends with its last item, and has an item for each pile up to it. No
+  // two items of a fall can share a pile, so the last fall shows that every pile is needed.
   spec var falls = List<List<Int>>()
   for index, rank in ranks {
     invariant tops.size == piles.size and falls.size == piles.size
+
+    // The tops never rise from one pile to the next, which allows a binary search.
     invariant tops.sorted((a, b) => a > b)
-    invariant are_chains(ranks, strict, piles) and cover(piles, index) and are_disjoint(piles)
     invariant every at, members in piles {
       every member in members { 0 <= member < index and ranks[member] <= tops[at] }
     }

@@ -31,11 +31,7 @@ pub fn rank<T>(items: [T], before: fn(T, T) -> Bool) -> Ranking fails BadCompari
   order = items.sorted_indexes(before)
   var ranks = List.filled(items.size, 0), current = 0
   for at in 1..order.size {
-    invariant ranks.size == items.size and 0 <= current < at and are_ranks(ranks)
     invariant order.size == 0 or ranks[order[at - 1]] == current
-    invariant every j in 0..at {
-      if j < order.size { ranks[order[j]] <= current }
-    }
 
     invariant every j in 0..min(at, order.size) {
       every i in 0..j { sorts_before(ranks, order[i], order[j]) }

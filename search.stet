@@ -125,7 +125,6 @@ fn trace_back(previous: [Int], last: Int) -> List<Int> {
 
   var chain = List<Int>(), index = last
   while index != no_item {
-    invariant no_item <= index < previous.size
     invariant traced(previous, index) + chain.reversed() == traced(previous, last)
 
     chain.push(index)

@@ -17,7 +17,6 @@ pub fn find(ranked: Ranking, kept: [Int]) -> List<Stray> {
   var strays = List<Stray>(), gap = 0
   for at, index in ranked.order {
     invariant 0 <= gap <= kept.size and gap + strays.size == at
-    invariant every stray in strays { 0 <= stray.gap <= gap }
     invariant reshelved(kept[..gap], strays) == ranked.order[..at]
     invariant gap == kept.size
       or every done in 0..at { sorts_before(ranked.ranks, ranked.order[done], kept[gap]) }

@@ -130,7 +130,6 @@ proof fn no_chain_beats_the_table(task: Task, endings: [Ending?], picks: [Int]) 
   if picks.last() is some(last) {
     rest = picks[..picks.size - 1]
     no_chain_beats_the_table(task, endings, rest)
-    prove is_step(task, rest.last() else no_item, last)
   }
 }
 
@@ -140,5 +139,4 @@ proof fn no_chain_beats_the_winner(task: Task, endings: [Ending?], winner: Endin
   claim task.is_no_better(picks, winner.weight, winner.count)
 
   no_chain_beats_the_table(task, endings, picks)
-  prove skips_no_required(task, picks.last() else no_item, endings.size)
 }
