@@ -94,12 +94,19 @@ pub fn best<T>(
 
   claim if is_valid_order and succeeds { is_stably_sorted(items, before, result.sorted) }
 
-  // A conflict names two required items that no ordered subsequence could both have.
+  // A conflict names two required items that are out of order.
   claim if is_valid_order and fails Conflict { first, second } {
     required.has(first)
       and required.has(second)
       and 0 <= first < second < items.size
       and not may_follow(items[first], items[second], before, strict)
+  }
+
+  // Nobody is told of a conflict if their required items could all have stayed.
+  claim if is_valid_order and fails Conflict(_) {
+    every other: List<Int> {
+      not (is_in_order(items, before, strict, other) and has_all(other, required))
+    }
   }
 
   // It only fails in other ways if its arguments are wrong.
