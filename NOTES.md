@@ -11,3 +11,10 @@
 3. If I put each stray where I'm told, the list is sorted, and no item is lost or doubled.
 4. If my required items can't all stay, I'm told of two that contradict each other. If they can, I get an answer.
 5. Every item is in exactly one pile, each pile is in order, and no split has fewer piles.
+
+## Other rules that a user would notice
+- Of chains that are equally heavy and long, `best` keeps the one whose last item stands soonest, then the one whose next-to-last does, and so on.
+- `piles` puts each item on the first pile that it may follow, so piles are listed by their first items.
+- If several pairs of required items conflict, the one reported is the first from the front that has no other required item between its two.
+- A required index that's given twice counts once.
+- If several things are wrong, the failure is the first of: the number of weights, a required index, the comparison, a conflict.

@@ -1,3 +1,83 @@
 # chains
 
 A Stet package that finds the longest or heaviest subsequence that's already in order, names the fewest items that are out of place, and splits a list into the fewest ordered piles.
+
+Add it to your program with `stet add PATH/TO/THIS/FOLDER local/chains`, and then:
+
+```stet
+import local/chains
+
+fn main() {
+  shelf = ["Austen", "Woolf", "Bronte", "Dickens", "Achebe", "Eliot"]
+  chain = chains.best(shelf, (a, b) => a < b)
+  for stray in chain.strays {
+    if chain.kept.get(stray.gap) is some(next) {
+      Console.print("put {shelf[stray.index]} just before {shelf[next]}")
+    } else {
+      Console.print("put {shelf[stray.index]} at the end")
+    }
+  }
+
+  Console.print("{chains.best(shelf, (a, b) => a < b, required: [1]).kept}")
+  Console.print("{chains.best(shelf, (a, b) => a < b, weights: [1, 1, 1, 1, 9, 1]).kept}")
+  Console.print("{chains.piles(shelf, (a, b) => a < b)}")
+}
+```
+```text
+put Achebe just before Austen
+put Woolf at the end
+[0, 1]
+[4, 5]
+[[0, 1], [2, 3, 5], [4]]
+```
+
+demo/main.stet is a longer example, which also handles a conflict. Build and run it with `stet build demo/main.stet -o tmp/demo && tmp/demo`.
+
+## The calls
+Items can be of any type, and are always named by their index in your list.
+
+`best(items, before, weights: none, required: [], strict: false)` returns a `Chain`:
+
+| Field | What it has |
+|-|-|
+| `kept` | The items that stay where they are, from first to last |
+| `weight` | Their total weight as an i128, or their number if there are no weights |
+| `strays` | Each other item's `index` and `gap`. Gap g is just before `kept[g]`, and gap `kept.size` is the end. Put them back in the order listed |
+| `sorted` | Every item, as they stand once that's done. Equal items are in the order that they were given |
+
+`piles(items, before, strict: false)` returns the fewest subsequences that are each in order, and between them have every item.
+
+- `before(a, b)` says whether a sorts before b. It has to be *valid*, meaning one that you could sort by (a strict weak order), as `a < b` is.
+- `weights` has one Int for each item, which may be zero or negative. Of equally heavy chains, the longest is kept.
+- `required` has the indexes of the items that must stay, in any order.
+- Equal items are in order. With `strict: true`, each item of a chain or a pile has to be above the last.
+
+| Failure | When |
+|-|-|
+| `Conflict { first, second }` | These two items are both required, but aren't in order |
+| `NoSuchItem { index }` | A required index isn't in the list |
+| `WrongWeightCount { items, weights }` | There isn't one weight for each item |
+| `BadComparison { first, second }` | The comparison contradicted itself, as `<=` does on equal items. This is the only failure of `piles` |
+
+Only neighbors in the sorted list are checked for that, since checking a whole comparison would take quadratic time. One that isn't valid, such as "fits inside" on boxes or `<` on floats that include NaN, may get an answer that means nothing.
+
+Both calls take O(n log n) time and O(n) memory. On a million Ints, `best` took about 0.1 s if they were nearly sorted and 0.4 s if they were random, and `piles` took under 0.2 s.
+
+## What's proved
+Given a valid comparison:
+- The kept items are in order and include the required ones, and `weight` is their total.
+- No other such subsequence is heavier, or as heavy and longer. With no weights, none leaves fewer strays.
+- Putting each stray in its gap gives `sorted`, which is in order, with equal items as they were given.
+- A `Conflict` names two required items that are out of order, and is only reported if no answer exists. The other failures only happen as the table says.
+- Each pile is in order, and no split has fewer piles.
+
+Whatever the comparison answers, `sorted` and the piles have every item exactly once, and both calls end without a panic or an overflow, unless memory runs out.
+
+The claims are in chains.stet. They're checked for lists of Ints with any table of answers as the comparison (proved.stet), and the code does nothing with an item but compare it. They assume a comparison that has no effects, and that doesn't itself panic or hang.
+
+## What's only tested
+- Which of several equally good answers you get.
+- That `<=` is refused on equal items, and the failures' messages.
+- That large lists are handled quickly. test/large.stet runs a million items in five patterns.
+
+The tests also compare both calls with models that try every subsequence and every split of a short list.

@@ -91,3 +91,28 @@ test "equal items share a pile, unless the piles have to be strict" {
   expect piles([4, 4, 4], less) == [[0, 1, 2]]
   expect piles([4, 4, 4], less, strict: true) == [[0], [1], [2]]
 }
+
+test "of several conflicts, the first between neighboring required items is reported" {
+  expect best([5, 6, 1, 0], less, required: [3, 2, 1, 0]) fails Conflict { first: 1, second: 2 }
+}
+
+test "a wrong argument is reported ahead of a conflict" {
+  items = [2, 1, 1]
+  expect best(items, (a, b) => a <= b, weights: [], required: [0, 1, 9]) fails WrongWeightCount {
+    ..,
+  }
+
+  expect best(items, (a, b) => a <= b, required: [0, 1, 9]) fails NoSuchItem { .. }
+  expect best(items, (a, b) => a <= b, required: [0, 1]) fails BadComparison { .. }
+}
+
+test "piles refuses a comparison that isn't strict" {
+  expect piles([1, 2, 2], (a, b) => a <= b) fails BadComparison { .. }
+}
+
+test "each failure says which items are at fault" {
+  expect "{Conflict { first: 1, second: 3 }}"
+    == "items 1 and 3 are both required, but aren't in order"
+  expect "{NoSuchItem { index: 9 }}" == "item 9 is required, but there's no such item"
+  expect "{BadComparison { first: 2, second: 1 }}".contains("items 2 and 1")
+}
