@@ -5,6 +5,8 @@
 
 pub module
 
+must only panic explicitly
+
 import ./patience { are_disjoint, cover }
 import ./ranking { lists_each_index }
 import ./search

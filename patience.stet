@@ -1,9 +1,10 @@
 // Splits a list of ranks into the fewest piles, by patience sorting.
 
-import ./ranking { follows, is_chain, rank_limit }
+import ./ranking { are_ranks, follows, is_chain, rank_limit }
 
 // Puts each item on the first pile whose last item it may follow, or else starts a new pile.
 pub fn deal(ranks: [Int], strict: Bool) -> List<List<Int>> {
+  proved require are_ranks(ranks)
   claim are_chains(ranks, strict, result) and cover(result, ranks.size) and are_disjoint(result)
   claim every other: List<List<Int>> {
     if are_chains(ranks, strict, other) and cover(other, ranks.size) { result.size <= other.size }

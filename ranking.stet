@@ -64,7 +64,7 @@ pub fn rank<T>(items: [T], before: fn(T, T) -> Bool) -> Ranking fails BadCompari
 }
 
 // An item may follow those whose rank is below this limit.
-pub fn rank_limit(rank: Int, strict: Bool) -> Int {
+pub fn rank_limit(rank: Size, strict: Bool) -> Int {
   if strict { rank } else { rank + 1 }
 }
 

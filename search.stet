@@ -122,6 +122,7 @@ fn trace_back(previous: [Int], last: Int) -> List<Int> {
   proved require no_item <= last < previous.size
   proved require every index, earlier in previous { no_item <= earlier < index }
   claim result == traced(previous, last)
+  claim terminates
 
   var chain = List<Int>(), index = last
   while index != no_item {
