@@ -4,7 +4,10 @@ test "equal items share a rank, and stay in the order that they were given" {
   expect ranking.ranks == [2, 1, 2, 0]
 }
 
-test "ranks compare as their items do" (items: List<u8>) {
+// Checking the claims on each call takes cubic time, so the lists are short.
+type Items = List<u8> where it.size <= 24
+
+test "ranks compare as their items do" (items: Items) {
   ranks = rank(items, (a, b) => a / 4 > b / 4).ranks
   for i, a in items {
     for j, b in items { expect (ranks[i] < ranks[j]) == (a / 4 > b / 4) }
@@ -14,4 +17,12 @@ test "ranks compare as their items do" (items: List<u8>) {
 test "<= is refused where it would change the answer" {
   expect rank([5, 1, 5], (a, b) => a <= b) fails BadComparison { .. }
   expect rank([5, 1, 3], (a, b) => a <= b).ranks == [2, 0, 1]
+}
+
+test "a comparison that swaps two items and then calls them equal is refused" {
+  var is_first_call = true
+  expect rank([1, 1], (_, _) => replace(edit is_first_call, false)) fails BadComparison {
+    first: 1,
+    second: 0,
+  }
 }
