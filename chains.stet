@@ -135,6 +135,12 @@ pub fn piles<T>(items: [T], before: fn(T, T) -> Bool, strict: Bool = false) -> L
 
   // Each item is in exactly one pile, and each pile is in order.
   claim if succeeds { cover(result, items.size) and are_disjoint(result) }
+  claim if succeeds {
+    every pile in result {
+      pile.all_distinct(index => index) and every index in pile { 0 <= index < items.size }
+    }
+  }
+
   claim if is_valid_order {
     succeeds and every pile in result { is_in_order(items, before, strict, pile) }
   }
