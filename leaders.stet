@@ -2,7 +2,10 @@
 // best one that ends below a given rank? It's a Fenwick tree of maximums.
 
 // A chain, as far as the search needs to know it. `last` is the index of its last item.
-pub data Ending { weight: i128, count: Int, last: Int }
+pub data Ending { weight: Total, count: Int, last: Int }
+
+// A sum of at most 2^56 Ints. It leaves room in an i128 to add one more.
+pub type Total = i128 where -(1 << 119) <= it <= 1 << 119
 
 // Stands for the index of the empty chain's last item. It's before every real index.
 pub const no_item = -1

@@ -44,7 +44,7 @@ pub fn best_chain(task: Task) -> Found fails Conflict {
     no_chain_beats_the_winner(task, endings, winner, other)
   }
 
-  Found { kept: trace_back(previous, winner.last), weight: winner.weight }
+  Found { kept: trace_back(previous, winner.last, winner.count), weight: winner.weight }
 }
 
 data Table {
@@ -118,21 +118,21 @@ fn Task.weight(self, index: Int) -> Int {
   if @weights is some(weights) { weights[index] } else { 1 }
 }
 
-fn trace_back(previous: [Int], last: Int) -> List<Int> {
-  proved require no_item <= last < previous.size
+// Lists the `count` items of the chain that ends with `last`.
+fn trace_back(previous: [Int], last: Int, count: Size) -> List<Int> {
+  proved require no_item <= last < previous.size and count == traced(previous, last).size
   proved require every index, earlier in previous { no_item <= earlier < index }
   claim result == traced(previous, last)
-  claim terminates
 
-  var chain = List<Int>(), index = last
-  while index != no_item {
-    invariant traced(previous, index) + chain.reversed() == traced(previous, last)
+  var chain = List.filled(count, no_item), index = last
+  for at in reverse 0..count {
+    invariant chain.size == count and no_item <= index < previous.size
+    invariant traced(previous, index) + chain[at..] == traced(previous, last)
 
-    chain.push(index)
+    chain[at] = index
     index = previous[index]
   }
 
-  chain.reverse()
   chain
 }
 
