@@ -70,6 +70,7 @@ Given a valid comparison:
 - Putting each stray in its gap gives `sorted`, which is in order, with equal items as they were given.
 - A `Conflict` names two required items that are out of order, and is only reported if no answer exists. The other failures only happen as the table says.
 - Each pile is in order, and no split has fewer piles.
+- Each item is on the first pile that it may follow. No pile is empty, and they're listed by their first items.
 
 Whatever the comparison answers, `sorted` and the piles have every item exactly once, and both calls end without a panic or an overflow, unless memory runs out.
 

@@ -155,6 +155,27 @@ pub fn piles<T>(items: [T], before: fn(T, T) -> Bool, strict: Bool = false) -> L
     }
   }
 
+  // Each item is on the first pile that it may follow: every earlier pile already had an item that
+  // it may not.
+  claim if is_valid_order and succeeds {
+    every j in 0..result.size {
+      every i in 0..j {
+        every index in result[j] {
+          any blocker in result[i] {
+            blocker < index and not may_follow(items[blocker], items[index], before, strict)
+          }
+        }
+      }
+    }
+  }
+
+  // No pile is empty, and they're listed by their first items.
+  claim if succeeds {
+    (every pile in result { pile.size > 0 }) and every j in 0..result.size {
+      every i in 0..j { result[i][0] < result[j][0] }
+    }
+  }
+
   patience.deal(ranking.rank(items, before).ranks, strict)
 }
 

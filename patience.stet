@@ -10,6 +10,8 @@ pub fn deal(ranks: [Int], strict: Bool) -> List<List<Int>> {
     if are_chains(ranks, strict, other) and cover(other, ranks.size) { result.size <= other.size }
   }
 
+  claim is_first_fit(ranks, strict, result)
+
   // `tops` has the rank of each pile's last item.
   var piles = List<List<Int>>(), tops = List<Int>()
 
@@ -23,6 +25,11 @@ pub fn deal(ranks: [Int], strict: Bool) -> List<List<Int>> {
     invariant tops.sorted((a, b) => a > b)
     invariant every at, members in piles {
       every member in members { 0 <= member < index and ranks[member] <= tops[at] }
+    }
+
+    invariant is_first_fit(ranks, strict, piles)
+    invariant every at, members in piles {
+      members.size > 0 and ranks[members[members.size - 1]] == tops[at]
     }
 
     invariant every at, fall in falls {
@@ -70,6 +77,20 @@ pub spec fn are_disjoint(piles: [List<Int>]) -> Bool {
   every j in 0..piles.size {
     every i in 0..j {
       every index in piles[i] { not piles[j].has(index) }
+    }
+  }
+}
+
+// No pile is empty, and each item was kept off every earlier pile by an item that was already
+// there.
+pub spec fn is_first_fit(ranks: [Int], strict: Bool, piles: [List<Int>]) -> Bool {
+  (every pile in piles { pile.size > 0 }) and every j in 0..piles.size {
+    every i in 0..j {
+      every index in piles[j] {
+        any blocker in piles[i] {
+          blocker < index and not follows(ranks, strict, blocker, index)
+        }
+      }
     }
   }
 }

@@ -1,6 +1,7 @@
-// Compares `piles` with a model that tries every split.
+// Compares `piles` with a model that tries every split, and one that deals the items by hand.
 
 import chains
+import random
 
 type Value = Int where 0 <= it <= 5
 type Shelf = List<Value> where it.size <= 8
@@ -41,4 +42,24 @@ test "every item is in one pile, and each pile is in order" (shelf: List<Value>,
 test "there's a pile for each item of the longest falling chain" (shelf: List<i8>, strict: Bool) {
   falling = chains.best(shelf, (a, b) => a > b, strict: not strict)
   expect chains.piles(shelf, (a, b) => a < b, strict).size == falling.kept.size
+}
+
+// Deals the shelf as a person would, by looking at the last item of each pile in turn.
+fn deal_by_hand(shelf: [Int], strict: Bool) -> List<List<Int>> {
+  var piles = List<List<Int>>()
+  for index, value in shelf {
+    match piles.find_where(pile => may_follow(shelf[pile[pile.size - 1]], value, strict)) {
+      some(at) => piles[at].push(index)
+      none => piles.push([index])
+    }
+  }
+
+  piles
+}
+
+// The spread runs from lists that are all ties to lists that have few.
+test "each item goes on the first pile that it may follow" (seed: u64, spread: u8, strict: Bool) {
+  var rng = random.new(seed)
+  shelf = List.filled_by(rng.below(200), _ => rng.below(Int(spread) + 1))
+  expect chains.piles(shelf, (a, b) => a < b, strict) == deal_by_hand(shelf, strict)
 }
