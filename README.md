@@ -68,7 +68,8 @@ Given a valid comparison:
 - The kept items are in order and include the required ones, and `weight` is their total.
 - No other such subsequence is heavier, or as heavy and longer. With no weights, none leaves fewer strays.
 - Putting each stray in its gap gives `sorted`, which is in order, with equal items as they were given.
-- A `Conflict` names two required items that are out of order, and is only reported if no answer exists. The other failures only happen as the table says.
+- A `Conflict` names two required items that are out of order, and is only reported if no answer exists. It's the first such pair from the front that has no required item between its two.
+- The other failures only happen as the table says.
 - Each pile is in order, and no split has fewer piles.
 - Each item is on the first pile that it may follow. No pile is empty, and they're listed by their first items.
 

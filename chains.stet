@@ -104,6 +104,20 @@ pub fn best<T>(
       and not may_follow(items[first], items[second], before, strict)
   }
 
+  // No required item stands between those two.
+  claim if is_valid_order and fails Conflict { first, second } {
+    every index in required { not first < index < second }
+  }
+
+  // It's the first conflict, since the required items ahead of its second are all in order.
+  claim if is_valid_order and fails Conflict { second, .. } {
+    every later in required {
+      every earlier in required {
+        if earlier < later < second { may_follow(items[earlier], items[later], before, strict) }
+      }
+    }
+  }
+
   // Nobody is told of a conflict if their required items could all have stayed.
   claim if is_valid_order and fails Conflict(_) {
     every other: List<Int> {
@@ -183,7 +197,7 @@ pub fn piles<T>(items: [T], before: fn(T, T) -> Bool, strict: Bool = false) -> L
 fn mark(required: [Int], item_count: Size) -> List<Bool> fails NoSuchItem {
   claim if succeeds {
     result.size == item_count
-      and (every index in required { 0 <= index < item_count })
+      and (every index in required { 0 <= index < item_count and result[index] })
       and every index, is_required in result { is_required == required.has(index) }
   }
 

@@ -34,7 +34,7 @@ pub fn best_chain(task: Task) -> Found fails Conflict {
     }
   }
 
-  claim if fails Conflict { first, second } { task.conflicts(first, second) }
+  claim if fails Conflict { first, second } { task.is_first_conflict(first, second) }
 
   Table { previous, winner, endings } = fill_table(task)
   proof traced_chain_is_allowed(task, previous, endings, winner.last)
@@ -69,7 +69,7 @@ fn fill_table(task: Task) -> Table fails Conflict {
     every index, earlier in result.previous { no_item <= earlier < index }
   }
 
-  claim if fails Conflict { first, second } { task.conflicts(first, second) }
+  claim if fails Conflict { first, second } { task.is_first_conflict(first, second) }
 
   ranks = task.ranks
   var leaders = Leaders.new(ranks.size), previous = List.filled(ranks.size, no_item)
@@ -79,6 +79,7 @@ fn fill_table(task: Task) -> Table fails Conflict {
     invariant leaders.rank_count() == ranks.size
     invariant every at, earlier in previous { no_item <= earlier < at }
     invariant is_anchor(task, endings, leaders.anchor)
+    invariant task.is_free_of_conflicts(index)
     invariant are_offered(task, endings, leaders)
     invariant are_real(task, previous, endings)
     invariant are_best(task, endings)
@@ -169,4 +170,22 @@ pub spec fn Task.conflicts(self, first: Int, second: Int) -> Bool {
     and @is_required[first]
     and @is_required[second]
     and not follows(@ranks, @strict, first, second)
+}
+
+pub spec fn skips_no_required(task: Task, earlier: Int, later: Int) -> Bool {
+  every index, is_required in task.is_required { not (is_required and earlier < index < later) }
+}
+
+// No two required items before `end` conflict.
+pub spec fn Task.is_free_of_conflicts(self, end: Int) -> Bool {
+  every second in 0..end {
+    every first in 0..second { not @conflicts(first, second) }
+  }
+}
+
+// The two conflict, with no required item between them, and no conflict ends sooner.
+pub spec fn Task.is_first_conflict(self, first: Int, second: Int) -> Bool {
+  @conflicts(first, second)
+    and skips_no_required(self, first, second)
+    and @is_free_of_conflicts(second)
 }

@@ -15,10 +15,6 @@ spec fn ending_at(endings: [Ending?], last: Int) -> Ending? {
   }
 }
 
-spec fn skips_no_required(task: Task, earlier: Int, later: Int) -> Bool {
-  every index, is_required in task.is_required { not (is_required and earlier < index < later) }
-}
-
 // A chain may go straight from one item to the other. It starts from `no_item`.
 spec fn is_step(task: Task, earlier: Int, later: Int) -> Bool {
   (earlier == no_item or follows(task.ranks, task.strict, earlier, later))

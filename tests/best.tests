@@ -53,6 +53,19 @@ test "it keeps the heaviest chain" (books: Books, strict: Bool) {
   expect reshelve(books.size, chain) == chain.sorted
 }
 
+// Walks along the required items from the front, until two neighbors are out of order.
+fn model_conflict(shelf: [Value], required: [Int], strict: Bool) -> chains.Conflict? {
+  staying = List.filled_by(shelf.size, i => i).filter(i => required.has(i))
+  for at in 1..staying.size {
+    (first, second) = (staying[at - 1], staying[at])
+    if not is_in_order([shelf[first], shelf[second]], strict) {
+      return chains.Conflict { first, second }
+    }
+  }
+
+  none
+}
+
 fn check_against_model(shelf: [Value], weights: [Int], required: [Int], strict: Bool) {
   expected = model_best(shelf, weights, required, strict)
   chain = chains.best(
@@ -63,6 +76,7 @@ fn check_against_model(shelf: [Value], weights: [Int], required: [Int], strict: 
     strict,
   ) catch chains.Conflict(pair) {
     expect expected is none
+    expect model_conflict(shelf, required, strict) == pair
     expect required.has(pair.first) and required.has(pair.second) and pair.first < pair.second
     expect not is_in_order([shelf[pair.first], shelf[pair.second]], strict)
     return
