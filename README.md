@@ -69,17 +69,19 @@ Given a valid comparison:
 - No other such subsequence is heavier, or as heavy and longer. With no weights, none leaves fewer strays.
 - Putting each stray in its gap gives `sorted`, which is in order, with equal items as they were given.
 - A `Conflict` names two required items that are out of order, and is only reported if no answer exists. It's the first such pair from the front that has no required item between its two.
-- The other failures only happen as the table says.
+- A wrong number of weights is always reported, and after that a required index that isn't in the list. Neither is reported otherwise, and the comparison is never refused.
 - Each pile is in order, and no split has fewer piles.
 - Each item is on the first pile that it may follow. No pile is empty, and they're listed by their first items.
 
-Whatever the comparison answers, `sorted` and the piles have every item exactly once, and both calls end without a panic or an overflow, unless memory runs out.
+Whatever the comparison answers, `sorted` and the piles have every item exactly once, a `BadComparison` names two different items of the list, and both calls end without a panic or an overflow, unless memory runs out.
 
 The claims are in chains.stet. They're checked for lists of Ints with any table of answers as the comparison (proved.stet), and the code does nothing with an item but compare it. They assume a comparison that has no effects, and that doesn't itself panic or hang.
 
 ## What's only tested
 - Which of several equally good answers you get.
-- That `<=` is refused on equal items, and the failures' messages.
+- That `<=` is refused on equal items, and that this is reported ahead of a conflict.
+- That a comparison which changes its answers loses no item.
+- The failures' messages.
 - That large lists are handled quickly. test/large.stet runs a million items in five patterns.
 
 The tests also compare both calls with models that try every subsequence and every split of a short list.

@@ -8,7 +8,7 @@ pub module
 must only panic explicitly
 
 import ./patience { are_disjoint, cover }
-import ./ranking { lists_each_index }
+import ./ranking { is_contradiction, lists_each_index }
 import ./search
 import ./strays { reshelved }
 
@@ -129,6 +129,11 @@ pub fn best<T>(
   claim if fails NoSuchItem { index } { required.has(index) and not 0 <= index < items.size }
   claim (fails WrongWeightCount) == (weights is some(given) and given.size != items.size)
   claim if fails BadComparison(_) { not is_valid_order }
+  claim if fails BadComparison { first, second } { is_contradiction(items, before, first, second) }
+
+  // A required index that isn't in the list is always reported, unless the weights are wrong too.
+  claim (fails NoSuchItem)
+    == (not (fails WrongWeightCount) and any index in required { not 0 <= index < items.size })
 
   if weights is some(given) and given.size != items.size {
     fail WrongWeightCount { items: items.size, weights: given.size }
@@ -158,6 +163,8 @@ pub fn piles<T>(items: [T], before: fn(T, T) -> Bool, strict: Bool = false) -> L
   claim if is_valid_order {
     succeeds and every pile in result { is_in_order(items, before, strict, pile) }
   }
+
+  claim if fails BadComparison { first, second } { is_contradiction(items, before, first, second) }
 
   // No split has fewer piles.
   claim if is_valid_order and succeeds {

@@ -28,6 +28,8 @@ pub fn rank<T>(items: [T], before: fn(T, T) -> Bool) -> Ranking fails BadCompari
     lists_each_index(result.order, items.size) and is_by_rank(result.order, result.ranks)
   }
 
+  claim if fails BadComparison { first, second } { is_contradiction(items, before, first, second) }
+
   order = items.sorted_indexes(before)
   var ranks = List.filled(items.size, 0), current = 0
   for at in 1..order.size {
@@ -77,6 +79,20 @@ pub spec fn are_ranks_of<T: Exact>(ranks: [Int], items: [T], before: fn(T, T) ->
   ranks.size == items.size and every i in 0..items.size {
     every j in 0..items.size { (ranks[i] < ranks[j]) == before(items[i], items[j]) }
   }
+}
+
+// These are two different items, and a stable sort by this comparison can't put `first` ahead.
+pub spec fn is_contradiction<T: Exact>(
+  items: [T],
+  before: fn(T, T) -> Bool,
+  first: Int,
+  second: Int,
+) -> Bool {
+  0 <= first < items.size
+    and 0 <= second < items.size
+    and first != second
+    and (before(items[second], items[first])
+      or (second < first and not before(items[first], items[second])))
 }
 
 // The list has each number from 0 up to `count` once, and nothing else.
