@@ -75,7 +75,9 @@ Given a valid comparison:
 
 Whatever the comparison answers, `sorted` and the piles have every item exactly once, a `BadComparison` names two different items of the list, and both calls end without a panic or an overflow, unless memory runs out.
 
-The claims are in chains.stet. They're checked for lists of Ints with any table of answers as the comparison (proved.stet), and the code does nothing with an item but compare it. They assume a comparison that has no effects, and that doesn't itself panic or hang.
+No list of n Ints, compared by `<`, takes either call more than 1,200 × (n + 1) steps, plus one for each required index. A step is about one pass of a loop, in Stet's model of cost. That limit takes log n at its largest, so it rules out quadratic time, but isn't the O(n log n) itself.
+
+The claims are in chains.stet and proved.stet. Apart from that limit, they're checked for lists of Ints with any table of answers as the comparison, and the code does nothing with an item but compare it. They assume a comparison that has no effects, and that doesn't itself panic or hang.
 
 ## What's only tested
 - Which of several equally good answers you get.

@@ -1,6 +1,8 @@
 // Answers the search's one question in logarithmic time: of the chains found so far, which is the
 // best one that ends below a given rank? It's a Fenwick tree of maximums.
 
+import cost
+
 // A chain, as far as the search needs to know it. `last` is the index of its last item.
 pub data Ending { weight: Total, count: Int, last: Int }
 
@@ -72,9 +74,13 @@ pub fn Leaders.offer(edit self, rank: Size, ending: Ending) {
   proved require ending.last > @anchor.last
   claim @rank_count() == (old self).rank_count() and @anchor == old @anchor
   claim @offers == old @offers + [Offer { rank, ending }]
+  claim cost.steps() <= 64
 
   var node = rank
+  spec var passes = 0
   while node < @nodes.size {
+    // Each pass sets the node's lowest clear bit.
+    invariant 0 <= passes <= 49 and cost.steps() <= passes and ends_in_zeros(node + 1, passes)
     invariant @nodes.size == old @nodes.size and covers(node, rank)
     invariant every at, was in old @nodes {
       is_replaced =
@@ -85,6 +91,7 @@ pub fn Leaders.offer(edit self, rank: Size, ending: Ending) {
     held = @nodes[node]
     if held.last <= @anchor.last or ending.beats(held) { @nodes[node] = ending }
     node = next_wider(node)
+    spec passes += 1
   }
 
   @offers = proof_only(@offers + [Offer { rank, ending }])
@@ -99,8 +106,13 @@ pub fn Leaders.best_below(self, limit: Size) -> Ending {
     if offer.rank < limit { not offer.ending.beats(result) }
   }
 
+  claim cost.steps() <= 64
+
   var best = @anchor, end = limit
+  spec var passes = 0
   while end > 0 {
+    // Each pass clears the lowest bit that's set.
+    invariant 0 <= passes <= 49 and cost.steps() <= passes and ends_in_zeros(end, passes)
     invariant every offer in @offers {
       if end <= offer.rank < limit { not offer.ending.beats(best) }
     }
@@ -108,12 +120,18 @@ pub fn Leaders.best_below(self, limit: Size) -> Ending {
     held = @nodes[end - 1]
     if held.last > @anchor.last and held.beats(best) { best = held }
     end = first_rank(end - 1)
+    spec passes += 1
   }
 
   best
 }
 
 spec fn covers(node: Size, rank: Int) -> Bool { first_rank(node) <= rank <= node }
+
+// The number's lowest bits are all clear. No size above 0 has more than 48 of those.
+spec fn ends_in_zeros(number: Int, bits: Int) -> Bool {
+  bits >= 0 and (number & ((1 << bits) - 1)) == 0
+}
 
 // The lowest rank that a node covers.
 fn first_rank(node: Size) -> Int {
