@@ -84,6 +84,7 @@ The claims are in chains.stet and proved.stet. Apart from that limit, they're ch
 - That `<=` is refused on equal items, and that this is reported ahead of a conflict.
 - That a comparison which changes its answers loses no item.
 - The failures' messages.
+- That either call runs your comparison at most 3n(log₂ n + 1) times: as often as std's sort does, and twice more for each item. The tests count the calls on random lists, on patterns, and on lists made to defeat a quicksort. The prover can't count the calls that the sort makes.
 - That large lists are handled quickly. test/large.stet runs a million items in five patterns.
 
 The tests also compare both calls with models that try every subsequence and every split of a short list.

@@ -6,6 +6,11 @@ import random
 
 fn less(a: Int, b: Int) -> Bool { a < b }
 
+fn counted_less(a: Int, b: Int, edit calls: Int) -> Bool {
+  calls += 1
+  a < b
+}
+
 fn check(is_true: Bool, what: Str) {
   if not is_true { panic("wrong answer: {what}") }
 }
@@ -35,9 +40,12 @@ fn try_list(name: Str, items: [Int]) {
   check(longest.kept.size == piles.size, "the chain is as long as the falling piles are many")
   check_directions(items, longest)
 
-  // Requiring half of the best chain can't change its weight.
   weights = List.filled_by(items.size, i => Int.max_value() - i % 1000)
-  heaviest = chains.best(items, less, weights)
+  var comparisons = 0
+  heaviest = chains.best(items, (a, b) => counted_less(a, b, edit comparisons), weights)
+  check(comparisons <= 3 * items.size * items.size.bit_width(), "it compares O(n log n) times")
+
+  // Requiring half of the best chain can't change its weight.
   required = heaviest.kept.filter(index => index % 2 == 0)
   pinned = chains.best(items, less, weights, required)
   check(pinned.weight == heaviest.weight, "the required items cost nothing")
