@@ -67,6 +67,7 @@ Both calls take O(n log n) time and O(n) memory. On a million Ints, `best` took 
 Given a valid comparison:
 - The kept items are in order and include the required ones, and `weight` is their total.
 - No other such subsequence is heavier, or as heavy and longer. With no weights, none leaves fewer strays.
+- Of those that tie, you get the one whose last item stands soonest, then its next-to-last, and so on.
 - Putting each stray in its gap gives `sorted`, which is in order, with equal items as they were given.
 - A `Conflict` names two required items that are out of order, and is only reported if no answer exists. It's the first such pair from the front that has no required item between its two.
 - A wrong number of weights is always reported, and after that a required index that isn't in the list. Neither is reported otherwise, and the comparison is never refused.
@@ -80,7 +81,6 @@ No list of n Ints, compared by `<`, takes either call more than 1,200 × (n + 1)
 The claims are in chains.stet and proved.stet. Apart from that limit, they're checked for lists of Ints with any table of answers as the comparison, and the code does nothing with an item but compare it. They assume a comparison that has no effects, and that doesn't itself panic or hang.
 
 ## What's only tested
-- Which of several equally good answers you get.
 - That `<=` is refused on equal items, and that this is reported ahead of a conflict.
 - That a comparison which changes its answers loses no item.
 - The failures' messages.

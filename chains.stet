@@ -9,7 +9,7 @@ must only panic explicitly
 
 import ./patience { are_disjoint, cover }
 import ./ranking { is_contradiction, lists_each_index }
-import ./search
+import ./search { ends_no_later }
 import ./strays { reshelved }
 
 pub type Stray = strays.Stray
@@ -73,6 +73,18 @@ pub fn best<T>(
       if is_in_order(items, before, strict, other) and has_all(other, required) {
         total(weights, other) < result.weight
           or (total(weights, other) == result.weight and other.size <= result.kept.size)
+      }
+    }
+  }
+
+  // Of those that are as heavy and as long, it's the one that ends soonest.
+  claim if is_valid_order and succeeds {
+    every other: List<Int> {
+      if is_in_order(items, before, strict, other)
+          and has_all(other, required)
+          and total(weights, other) == result.weight
+          and other.size == result.kept.size {
+        ends_no_later(result.kept, other)
       }
     }
   }

@@ -21,7 +21,8 @@ Conflict is Shown {
   }
 }
 
-// Returns the heaviest chain that has the required items, and of those the longest.
+// Returns the heaviest chain that has the required items, and of those the longest, and then the
+// one that ends soonest.
 pub fn best_chain(task: Task) -> Found fails Conflict {
   proved require task.is_valid()
   claim if succeeds {
@@ -34,6 +35,16 @@ pub fn best_chain(task: Task) -> Found fails Conflict {
     }
   }
 
+  claim if succeeds {
+    every other: List<Int> {
+      if task.allows(other)
+          and task.total(other) == result.weight
+          and other.size == result.kept.size {
+        ends_no_later(result.kept, other)
+      }
+    }
+  }
+
   claim if fails Conflict { first, second } { task.is_first_conflict(first, second) }
 
   Table { previous, winner, endings } = fill_table(task)
@@ -42,6 +53,14 @@ pub fn best_chain(task: Task) -> Found fails Conflict {
     if task.allows(other) { task.is_no_better(other, winner.weight, winner.count) }
   } by {
     no_chain_beats_the_winner(task, endings, winner, other)
+  }
+
+  prove every other: List<Int> {
+    if task.allows(other) and task.total(other) == winner.weight and other.size == winner.count {
+      ends_no_later(traced(previous, winner.last), other)
+    }
+  } by {
+    no_tie_ends_before_the_winner(task, previous, endings, winner, other)
   }
 
   Found { kept: trace_back(previous, winner.last, winner.count), weight: winner.weight }
@@ -62,6 +81,7 @@ fn fill_table(task: Task) -> Table fails Conflict {
       and result.previous.size == task.ranks.size
       and are_real(task, result.previous, result.endings)
       and are_best(task, result.endings)
+      and are_soonest(task, result.previous, result.endings)
       and is_winner(task, result.endings, result.winner)
   }
 
@@ -83,6 +103,7 @@ fn fill_table(task: Task) -> Table fails Conflict {
     invariant are_offered(task, endings, leaders)
     invariant are_real(task, previous, endings)
     invariant are_best(task, endings)
+    invariant are_soonest(task, previous, endings)
     invariant every at, entry in endings {
       if entry is some(ending) { has_room(ending, at + 1) }
     }
@@ -163,6 +184,16 @@ pub spec fn weight_at(weights: [Int]?, index: Int) -> Int {
 
 pub spec fn Task.is_no_better(self, picks: [Int], weight: Int, count: Int) -> Bool {
   @total(picks) < weight or (@total(picks) == weight and picks.size <= count)
+}
+
+// Of two lists of one size, the first has the lower index at the last place where they differ.
+pub spec fn ends_no_later(picks: [Int], other: [Int]) -> Bool {
+  decreases picks.size
+
+  last = picks.last() else return true
+  other_last = other.last() else return false
+  if last != other_last { return last < other_last }
+  ends_no_later(picks[..picks.size - 1], other[..other.size - 1])
 }
 
 pub spec fn Task.conflicts(self, first: Int, second: Int) -> Bool {

@@ -1,6 +1,6 @@
 // Why the search's answer is the best. `endings` has the best chain that ends with each item so
 // far. Each of those is a real chain, and no step from an earlier one improves on it. By induction,
-// no chain at all does.
+// no chain at all does. Each tie goes to the sooner step, so no chain that ties ends sooner either.
 
 part of search
 
@@ -50,13 +50,32 @@ spec fn are_best(task: Task, endings: [Ending?]) -> Bool {
   }
 }
 
-// The winner is the best of the table's chains that have no required item after them.
+// Of the steps that tie for an item's best chain, the table has the one from the soonest item.
+spec fn are_soonest(task: Task, previous: [Int], endings: [Ending?]) -> Bool {
+  endings.size <= previous.size and every index, entry in endings {
+    every earlier in no_item..index {
+      if is_step(task, earlier, index)
+          and ending_at(endings, earlier) is some(start)
+          and entry is some(ending)
+          and earlier < previous[index] {
+        start.weight + weight_at(task.weights, index) != ending.weight
+          or start.count + 1 != ending.count
+      }
+    }
+  }
+}
+
+// The winner is the best of the table's chains that have no required item after them, and the
+// soonest of those that tie.
 spec fn is_winner(task: Task, endings: [Ending?], winner: Ending) -> Bool {
   ending_at(endings, winner.last) == winner
     and skips_no_required(task, winner.last, endings.size)
     and every last in no_item..endings.size {
       if skips_no_required(task, last, endings.size) and ending_at(endings, last) is some(ending) {
         is_at_most(ending.weight, ending.count, winner)
+          and (last >= winner.last
+            or ending.weight != winner.weight
+            or ending.count != winner.count)
       }
     }
 }
@@ -135,4 +154,54 @@ proof fn no_chain_beats_the_winner(task: Task, endings: [Ending?], winner: Endin
   claim task.is_no_better(picks, winner.weight, winner.count)
 
   no_chain_beats_the_table(task, endings, picks)
+}
+
+proof fn no_tie_ends_before_the_table(
+  task: Task,
+  previous: [Int],
+  endings: [Ending?],
+  picks: [Int],
+) {
+  require task.is_valid(), endings.size == task.ranks.size, are_real(task, previous, endings)
+  require are_best(task, endings), are_soonest(task, previous, endings)
+  require task.allows_up_to(picks, (picks.last() else no_item) + 1)
+  require ending_at(endings, picks.last() else no_item) is some(ending)
+    and ending.weight == task.total(picks)
+    and ending.count == picks.size
+  decreases picks.size
+  claim ends_no_later(traced(previous, picks.last() else no_item), picks)
+
+  if picks.last() is some(last) {
+    rest = picks[..picks.size - 1]
+    earlier = rest.last() else no_item
+    no_chain_beats_the_table(task, endings, rest)
+    traced_chain_is_allowed(task, previous, endings, previous[last])
+    prove is_step(task, earlier, last)
+    prove task.total(picks) == task.total(rest) + weight_at(task.weights, last)
+    prove previous[last] <= earlier
+    prove traced(previous, last) == traced(previous, previous[last]) + [last]
+    if previous[last] == earlier { no_tie_ends_before_the_table(task, previous, endings, rest) }
+    prove ends_no_later(traced(previous, previous[last]), rest)
+  }
+}
+
+proof fn no_tie_ends_before_the_winner(
+  task: Task,
+  previous: [Int],
+  endings: [Ending?],
+  winner: Ending,
+  picks: [Int],
+) {
+  require task.is_valid(), endings.size == task.ranks.size, are_real(task, previous, endings)
+  require are_best(task, endings), are_soonest(task, previous, endings)
+  require is_winner(task, endings, winner), task.allows(picks)
+  require task.total(picks) == winner.weight, picks.size == winner.count
+  claim ends_no_later(traced(previous, winner.last), picks)
+
+  last = picks.last() else no_item
+  no_chain_beats_the_table(task, endings, picks)
+  traced_chain_is_allowed(task, previous, endings, winner.last)
+  prove skips_no_required(task, last, endings.size)
+  prove winner.last <= last
+  if winner.last == last { no_tie_ends_before_the_table(task, previous, endings, picks) }
 }
