@@ -27,6 +27,7 @@ pub fn deal(ranks: [Int], strict: Bool) -> List<List<Int>> {
       every member in members { 0 <= member < index and ranks[member] <= tops[at] }
     }
 
+    // The search passes a pile only if its last item keeps this one off it.
     invariant is_first_fit(ranks, strict, piles)
     invariant every at, members in piles {
       members.size > 0 and ranks[members[members.size - 1]] == tops[at]

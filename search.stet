@@ -148,7 +148,6 @@ fn trace_back(previous: [Int], last: Int, count: Size) -> List<Int> {
 
   var chain = List.filled(count, no_item), index = last
   for at in reverse 0..count {
-    invariant chain.size == count and no_item <= index < previous.size
     invariant traced(previous, index) + chain[at..] == traced(previous, last)
 
     chain[at] = index

@@ -175,13 +175,11 @@ proof fn no_tie_ends_before_the_table(
     rest = picks[..picks.size - 1]
     earlier = rest.last() else no_item
     no_chain_beats_the_table(task, endings, rest)
-    traced_chain_is_allowed(task, previous, endings, previous[last])
     prove is_step(task, earlier, last)
-    prove task.total(picks) == task.total(rest) + weight_at(task.weights, last)
+
+    // The picks' last step ties with the table's, so the table's starts no later.
     prove previous[last] <= earlier
-    prove traced(previous, last) == traced(previous, previous[last]) + [last]
     if previous[last] == earlier { no_tie_ends_before_the_table(task, previous, endings, rest) }
-    prove ends_no_later(traced(previous, previous[last]), rest)
   }
 }
 
@@ -200,8 +198,6 @@ proof fn no_tie_ends_before_the_winner(
 
   last = picks.last() else no_item
   no_chain_beats_the_table(task, endings, picks)
-  traced_chain_is_allowed(task, previous, endings, winner.last)
   prove skips_no_required(task, last, endings.size)
-  prove winner.last <= last
   if winner.last == last { no_tie_ends_before_the_table(task, previous, endings, picks) }
 }
