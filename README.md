@@ -86,5 +86,8 @@ The claims are in chains.stet and proved.stet. Apart from that limit, they're ch
 - The failures' messages.
 - That either call runs your comparison at most 3n(log₂ n + 1) times: as often as std's sort does, and twice more for each item. The tests count the calls on random lists, on patterns, and on lists made to defeat a quicksort. The prover can't count the calls that the sort makes.
 - That large lists are handled quickly. test/large.stet runs a million items in five patterns.
+- That the example above prints what it says, and that `stet add` warns of no unproved guard or loop. test/importer.sh tries both in a new program.
 
-The tests also compare both calls with models that try every subsequence and every split of a short list.
+The tests also compare both calls with models that try every subsequence and every split of a short list, and `piles` with one that deals a longer list by hand.
+
+Memory use is neither proved nor tested. Measured by hand, all of test/large.stet peaked at about 120 bytes an item, for one to four million items.
