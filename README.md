@@ -76,9 +76,9 @@ Given a valid comparison:
 
 Whatever the comparison answers, `sorted` and the piles have every item exactly once, a `BadComparison` names two different items of the list, and both calls end without a panic or an overflow, unless memory runs out.
 
-No list of n Ints, compared by `<`, takes either call more than 1,200 × (n + 1) steps, plus one for each required index. A step is about one pass of a loop, in Stet's model of cost. That limit takes log n at its largest, so it rules out quadratic time, but isn't the O(n log n) itself.
+Once the list is sorted, `best` searches or updates its tree at most 2n + 1 times, and each of those visits at most log₂ n + 1 nodes. The rest of the O(n log n) is only tested.
 
-The claims are in chains.stet and proved.stet. Apart from that limit, they're checked for lists of Ints with any table of answers as the comparison, and the code does nothing with an item but compare it. They assume a comparison that has no effects, and that doesn't itself panic or hang.
+The claims are in chains.stet, and those on the tree are in search.stet and leaders.stet. They're checked for lists of Ints with any table of answers as the comparison (proved.stet), and the code does nothing with an item but compare it. They assume a comparison that has no effects, and that doesn't itself panic or hang.
 
 ## What's only tested
 - That `<=` is refused on equal items, and that this is reported ahead of a conflict.

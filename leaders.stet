@@ -1,8 +1,6 @@
 // Answers the search's one question in logarithmic time: of the chains found so far, which is the
 // best one that ends below a given rank? It's a Fenwick tree of maximums.
 
-import cost
-
 // A chain, as far as the search needs to know it. `last` is the index of its last item.
 pub data Ending { weight: Total, count: Int, last: Int }
 
@@ -74,13 +72,16 @@ pub fn Leaders.offer(edit self, rank: Size, ending: Ending) {
   proved require ending.last > @anchor.last
   claim @rank_count() == (old self).rank_count() and @anchor == old @anchor
   claim @offers == old @offers + [Offer { rank, ending }]
-  claim cost.steps() <= 64
+
+  // It visits a logarithmic number of nodes.
+  claim next_wider.calls.size <= @nodes.size.bit_width()
 
   var node = rank
   spec var passes = 0
   while node < @nodes.size {
     // Each pass sets the node's lowest clear bit.
-    invariant 0 <= passes <= 49 and cost.steps() <= passes and ends_in_zeros(node + 1, passes)
+    invariant next_wider.calls.size == passes and ends_in_zeros(node + 1, passes)
+    invariant passes <= @nodes.size.bit_width()
     invariant @nodes.size == old @nodes.size and covers(node, rank)
     invariant every at, was in old @nodes {
       is_replaced =
@@ -106,13 +107,15 @@ pub fn Leaders.best_below(self, limit: Size) -> Ending {
     if offer.rank < limit { not offer.ending.beats(result) }
   }
 
-  claim cost.steps() <= 64
+  // It visits a logarithmic number of nodes.
+  claim first_rank.calls.size <= limit.bit_width()
 
   var best = @anchor, end = limit
   spec var passes = 0
   while end > 0 {
     // Each pass clears the lowest bit that's set.
-    invariant 0 <= passes <= 49 and cost.steps() <= passes and ends_in_zeros(end, passes)
+    invariant first_rank.calls.size == passes and ends_in_zeros(end, passes)
+    invariant passes <= limit.bit_width() and end <= limit
     invariant every offer in @offers {
       if end <= offer.rank < limit { not offer.ending.beats(best) }
     }
@@ -128,7 +131,7 @@ pub fn Leaders.best_below(self, limit: Size) -> Ending {
 
 spec fn covers(node: Size, rank: Int) -> Bool { first_rank(node) <= rank <= node }
 
-// The number's lowest bits are all clear. No size above 0 has more than 48 of those.
+// The number's lowest bits are all clear.
 spec fn ends_in_zeros(number: Int, bits: Int) -> Bool {
   bits >= 0 and (number & ((1 << bits) - 1)) == 0
 }

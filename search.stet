@@ -91,6 +91,10 @@ fn fill_table(task: Task) -> Table fails Conflict {
 
   claim if fails Conflict { first, second } { task.is_first_conflict(first, second) }
 
+  // It goes to the tree at most twice for each item, and once more for the winner.
+  claim Leaders.offer.calls.size <= task.ranks.size
+  claim Leaders.best_below.calls.size <= task.ranks.size + 1
+
   ranks = task.ranks
   var leaders = Leaders.new(ranks.size), previous = List.filled(ranks.size, no_item)
   spec var endings = List<Ending?>()
