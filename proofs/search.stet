@@ -175,7 +175,6 @@ proof fn no_tie_ends_before_the_table(
     rest = picks[..picks.size - 1]
     earlier = rest.last() else no_item
     no_chain_beats_the_table(task, endings, rest)
-    prove is_step(task, earlier, last)
 
     // The picks' last step ties with the table's, so the table's starts no later.
     prove previous[last] <= earlier
@@ -198,6 +197,5 @@ proof fn no_tie_ends_before_the_winner(
 
   last = picks.last() else no_item
   no_chain_beats_the_table(task, endings, picks)
-  prove skips_no_required(task, last, endings.size)
   if winner.last == last { no_tie_ends_before_the_table(task, previous, endings, picks) }
 }
