@@ -25,6 +25,22 @@ test "a comparison that isn't strict is refused" {
   expect best([1, 2, 2], (a, b) => a <= b) fails BadComparison { .. }
 }
 
+test "a NaN doesn't hide that the numbers around it are out of order" {
+  readings = [3.0, 0.0 / 0.0, 1.0, 2.0]
+  expect best(readings, (a, b) => a < b) fails BadComparison { .. }
+  expect best(readings, (a, b) => a < b, required: [0, 2]) fails BadComparison { .. }
+  expect piles(readings, (a, b) => a < b) fails BadComparison { .. }
+}
+
+test "a box isn't kept inside one that it doesn't fit" {
+  boxes = [(1, 9), (5, 5), (2, 2), (3, 10), (6, 6)]
+  expect best(boxes, (a, b) => a.0 < b.0 and a.1 < b.1, strict: true) fails BadComparison { .. }
+}
+
+test "small steps that each count as a tie don't hide a fall" {
+  expect best([0, 58, 54, 50, 100], (a, b) => a + 5 < b) fails BadComparison { .. }
+}
+
 test "strays go at the front, between kept items or at the end" {
   chain = best([10, 80, 20, 30, 5, 40, 25], less)
   expect chain.kept == [0, 2, 3, 5]
