@@ -8,7 +8,7 @@ pub module
 must only panic explicitly
 
 import ./patience { are_disjoint, cover }
-import ./ranking { is_contradiction, lists_each_index }
+import ./ranking { has_exposed_nan, is_contradiction, lists_each_index }
 import ./search { ends_no_later }
 import ./strays { reshelved }
 
@@ -143,6 +143,11 @@ pub fn best<T>(
   claim if fails BadComparison(_) { not is_valid_order }
   claim if fails BadComparison { first, second } { is_contradiction(items, before, first, second) }
 
+  // A NaN is reported, unless another argument is wrong too.
+  claim if has_exposed_nan(items, before) {
+    (fails BadComparison) or (fails NoSuchItem) or (fails WrongWeightCount)
+  }
+
   // A required index that isn't in the list is always reported, unless the weights are wrong too.
   claim (fails NoSuchItem)
     == (not (fails WrongWeightCount) and any index in required { not 0 <= index < items.size })
@@ -177,6 +182,7 @@ pub fn piles<T>(items: [T], before: fn(T, T) -> Bool, strict: Bool = false) -> L
   }
 
   claim if fails BadComparison { first, second } { is_contradiction(items, before, first, second) }
+  claim if has_exposed_nan(items, before) { fails }
 
   // No split has fewer piles.
   claim if is_valid_order and succeeds {

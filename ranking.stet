@@ -95,6 +95,22 @@ pub spec fn is_contradiction<T: Exact>(
       or (second < first and not before(items[first], items[second])))
 }
 
+pub spec fn differ<T: Exact>(a: T, b: T, before: fn(T, T) -> Bool) -> Bool {
+  before(a, b) or before(b, a)
+}
+
+// One item ties with all the others, as a NaN does, and yet some item differs from its neighbor or
+// from the first. Finding any two items that differ would take quadratic time, since they could be
+// the only numbers in a list of NaNs.
+pub spec fn has_exposed_nan<T: Exact>(items: [T], before: fn(T, T) -> Bool) -> Bool {
+  (any nan in items {
+    every item in items { not differ(nan, item, before) }
+  })
+    and any at in 1..items.size {
+      differ(items[at - 1], items[at], before) or differ(items[0], items[at], before)
+    }
+}
+
 // The list has each number from 0 up to `count` once, and nothing else.
 pub spec fn lists_each_index(indexes: [Int], count: Int) -> Bool {
   indexes.size == count

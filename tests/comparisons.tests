@@ -31,6 +31,43 @@ test "<= works as < does, until any two items are equal" (seed: u64, strict: Boo
   panic("best accepted <= on equal items")
 }
 
+// A list of floats has to be refused if it has a NaN and two numbers that differ, and otherwise
+// answered. The one exception is in README.md.
+fn check_readings(readings: [F64], strict: Bool) {
+  numbers = readings.filter(reading => not reading.is_nan())
+  is_invalid = numbers.size < readings.size and numbers.any(number => number != numbers[0])
+  is_hidden = is_invalid
+    and readings[0].is_nan()
+    and readings.split_where(reading => reading.is_nan()).all(run => run.all(x => x == run[0]))
+
+  if is_invalid and not is_hidden {
+    expect chains.best(readings, (a, b) => a < b, strict: strict) fails BadComparison { .. }
+    expect chains.piles(readings, (a, b) => a < b, strict) fails BadComparison { .. }
+  } else if not is_invalid {
+    sorted = chains.best(readings, (a, b) => a < b, strict: strict).sorted.map(i => readings[i])
+    expect sorted.filter(reading => not reading.is_nan()) == numbers.sorted_by(number => number)
+    expect chains.piles(readings, (a, b) => a < b, strict).flatten().size == readings.size
+  }
+}
+
+const nan = 0.0 / 0.0
+
+test "a NaN is refused wherever it stands in a short list" {
+  size = each(0..=5)
+  for digits in 0..4.pow(size) {
+    check_readings(indexes(size).map(at => [nan, 1.0, 2.0, 3.0][digits / 4.pow(at) % 4]), false)
+  }
+}
+
+test "NaNs are refused in a list that's nearly sorted" (seed: u64, strict: Bool) {
+  var rng = random.new(seed)
+  (size, run_size) = (1 + rng.below(200), 1 + rng.below(50))
+  places = indexes(size).map(i => if rng.below(10) == 0 { rng.below(size) } else { i })
+  var readings = places.map(place => F64(place / run_size))
+  for _ in 0..rng.below(4) { readings[rng.below(size)] = nan }
+  check_readings(readings, strict)
+}
+
 // The proofs leave this out, since they take a comparison to be a table of answers.
 test "a comparison that sometimes lies loses no item" (seed: u64, strict: Bool) {
   var rng = random.new(seed)
