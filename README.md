@@ -57,9 +57,11 @@ Items can be of any type, and are always named by their index in your list.
 | `Conflict { first, second }` | These two items are both required, but aren't in order |
 | `NoSuchItem { index }` | A required index isn't in the list |
 | `WrongWeightCount { items, weights }` | There isn't one weight for each item |
-| `BadComparison { first, second }` | The comparison contradicted itself, as `<=` does on equal items. This is the only failure of `piles` |
+| `BadComparison { first, second }` | The comparison contradicted itself, as `<=` does on equal items, and `<` on floats that include a NaN. This is the only failure of `piles` |
 
-Only neighbors in the sorted list are checked for that, since checking a whole comparison would take quadratic time. One that isn't valid, such as "fits inside" on boxes or `<` on floats that include NaN, may get an answer that means nothing.
+Each item is only checked against a few others for that, since checking a whole comparison would take quadratic time. So two kinds of mistake can still get an answer that means nothing:
+- A list that starts with a NaN, and has a NaN between any two numbers that differ, such as `[NaN, 3, NaN, 1]`.
+- A comparison whose ties don't mean "equal", such as "fits inside" on boxes or `a + 5 < b`. It's usually refused, but not always.
 
 Both calls take O(n log n) time and O(n) memory. On a million Ints, `best` took about 0.1 s if they were nearly sorted and 0.4 s if they were random, and `piles` took under 0.2 s.
 
@@ -74,6 +76,8 @@ Given a valid comparison:
 - Each pile is in order, and no split has fewer piles.
 - Each item is on the first pile that it may follow. No pile is empty, and they're listed by their first items.
 
+A list with a NaN, or any other item that ties with everything, is refused if some item differs from its neighbor or from the first item.
+
 Whatever the comparison answers, `sorted` and the piles have every item exactly once, a `BadComparison` names two different items of the list, and both calls end without a panic or an overflow, unless memory runs out.
 
 Once the list is sorted, `best` searches or updates its tree at most 2n + 1 times, and each of those visits at most log₂ n + 1 nodes. The rest of the O(n log n) is only tested.
@@ -82,9 +86,10 @@ The claims are in chains.stet, and those on the tree are in search.stet and lead
 
 ## What's only tested
 - That `<=` is refused on equal items, and that this is reported ahead of a conflict.
+- That "fits inside" and a comparison with a tolerance are refused, on one list each.
 - That a comparison which changes its answers loses no item.
 - The failures' messages.
-- That either call runs your comparison at most 3n(log₂ n + 1) times: as often as std's sort does, and twice more for each item. The tests count the calls on random lists, on patterns, and on lists made to defeat a quicksort. The prover can't count the calls that the sort makes.
+- That either call runs your comparison at most 3n(log₂ n + 1) times: as often as std's sort does, and at most five more times for each item. The tests count the calls on random lists, on patterns, and on lists made to defeat a quicksort. The prover can't count the calls that the sort makes.
 - That large lists are handled quickly. test/large.stet runs a million items in five patterns.
 - That the example above prints what it says, and that `stet add` warns of no unproved guard or loop. test/importer.sh tries both in a new program.
 

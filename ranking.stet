@@ -8,13 +8,13 @@ pub data Ranking {
   ranks: List<Int>,
 }
 
-// The comparison contradicted itself. It sorted the item at index `first` just ahead of the one at
-// `second`, but its answers about those two don't put them in that order.
+// The comparison contradicted itself. It sorted the item at index `first` ahead of the one at
+// `second`, but its answers about those two don't agree with its answers about the others.
 pub data BadComparison { first: Int, second: Int }
 
 BadComparison is Shown {
   fn text(self) -> Text {
-    "the comparison is inconsistent about items {@first} and {@second} (it has to work like <, not <=)"
+    "the comparison is inconsistent about items {@first} and {@second} (is it <=, or is there a NaN?)"
   }
 }
 
@@ -28,7 +28,34 @@ pub fn rank<T>(items: [T], before: fn(T, T) -> Bool) -> Ranking fails BadCompari
     lists_each_index(result.order, items.size) and is_by_rank(result.order, result.ranks)
   }
 
-  claim if fails BadComparison { first, second } { is_contradiction(items, before, first, second) }
+  claim if fails BadComparison { first, second } { are_two_items(first, second, items.size) }
+  claim if has_exposed_nan(items, before) { fails }
+
+  ranked = rank_by_neighbors(items, before)
+  cross_check(items, before, ranked)
+  proof if is_one_rank(ranked) { one_rank_exposes_no_nan(items, before, ranked) }
+  ranked
+}
+
+// Sorts the items, and gives each a new rank if it differs from the one ahead of it.
+fn rank_by_neighbors<T>(items: [T], before: fn(T, T) -> Bool) -> Ranking fails BadComparison {
+  claim if is_strict_weak_order(items, before) {
+    succeeds and are_ranks_of(result.ranks, items, before)
+  }
+
+  // These two are kept short, so that an importer's check can use them to remove guards.
+  claim if succeeds { result.ranks.size == items.size }
+  claim if succeeds {
+    every index in result.order { 0 <= index < items.size }
+  }
+
+  claim if succeeds { are_ranks(result.ranks) }
+  claim if succeeds {
+    lists_each_index(result.order, items.size) and is_by_rank(result.order, result.ranks)
+  }
+
+  claim if fails BadComparison { first, second } { are_two_items(first, second, items.size) }
+  claim if succeeds and is_one_rank(result) { all_tie_with_previous(items, before, result.order) }
 
   order = items.sorted_indexes(before)
   var ranks = List.filled(items.size, 0), current = 0
@@ -45,6 +72,11 @@ pub fn rank<T>(items: [T], before: fn(T, T) -> Bool) -> Ranking fails BadCompari
           (ranks[order[i]] < ranks[order[j]]) == before(items[order[i]], items[order[j]])
         }
       }
+    }
+
+    invariant every k in 1..min(at, order.size) {
+      ranks[order[k - 1]] != ranks[order[k]]
+        or not differ(items[order[k - 1]], items[order[k]], before)
     }
 
     (first, second) = (order[at - 1], order[at])
@@ -65,6 +97,62 @@ pub fn rank<T>(items: [T], before: fn(T, T) -> Bool) -> Ranking fails BadCompari
   Ranking { order, ranks }
 }
 
+// Neighbors can all agree in a list that's out of order, such as [3, NaN, 1], since a NaN ties with
+// everything. So each item also has to tie with the first item of its own rank, and be in order
+// with the first of a neighboring rank.
+fn cross_check<T>(items: [T], before: fn(T, T) -> Bool, ranked: Ranking) fails BadComparison {
+  require ranked.ranks.size == items.size
+  require every index in ranked.order { 0 <= index < items.size }
+  proved require lists_each_index(ranked.order, items.size)
+  claim if are_ranks_of(ranked.ranks, items, before) { succeeds }
+  claim if fails BadComparison { first, second } { are_two_items(first, second, items.size) }
+
+  // Either every item ties with the first, or each differs from some other.
+  claim if succeeds and is_one_rank(ranked) { all_tie_with_first(items, before, ranked.order) }
+  claim if succeeds and not is_one_rank(ranked) {
+    every index in ranked.order {
+      any other in items { differ(items[index], other, before) }
+    }
+  }
+
+  Ranking { order, ranks } = ranked
+  var peer = order.first() else return
+
+  // The lowest rank is checked against the next one up, and each of the others against the one
+  // below.
+  var neighbor = order.first_where(index => ranks[index] != ranks[peer])
+  for at, index in order {
+    invariant 0 <= peer < items.size
+    invariant if neighbor is some(other) { 0 <= other < items.size and ranks[other] != ranks[peer] }
+    invariant (neighbor is none) == is_one_rank(ranked)
+    invariant if neighbor is none { peer == order[0] }
+    invariant if neighbor is none {
+      every k in 0..at {
+        order[k] == peer or not differ(items[peer], items[order[k]], before)
+      }
+    }
+
+    invariant if neighbor is not none {
+      every k in 0..at {
+        any other in items { differ(items[order[k]], other, before) }
+      }
+    }
+
+    if ranks[index] != ranks[peer] {
+      neighbor = peer
+      peer = index
+    } else if index != peer
+        and (before(items[peer], items[index]) or before(items[index], items[peer])) {
+      fail BadComparison { first: peer, second: index }
+    }
+
+    if neighbor is some(other) {
+      (first, second) = if ranks[other] < ranks[index] { (other, index) } else { (index, other) }
+      if not before(items[first], items[second]) { fail BadComparison { first, second } }
+    }
+  }
+}
+
 // An item may follow those whose rank is below this limit.
 pub fn rank_limit(rank: Size, strict: Bool) -> Int {
   if strict { rank } else { rank + 1 }
@@ -81,18 +169,8 @@ pub spec fn are_ranks_of<T: Exact>(ranks: [Int], items: [T], before: fn(T, T) ->
   }
 }
 
-// These are two different items, and a stable sort by this comparison can't put `first` ahead.
-pub spec fn is_contradiction<T: Exact>(
-  items: [T],
-  before: fn(T, T) -> Bool,
-  first: Int,
-  second: Int,
-) -> Bool {
-  0 <= first < items.size
-    and 0 <= second < items.size
-    and first != second
-    and (before(items[second], items[first])
-      or (second < first and not before(items[first], items[second])))
+pub spec fn are_two_items(first: Int, second: Int, count: Int) -> Bool {
+  0 <= first < count and 0 <= second < count and first != second
 }
 
 pub spec fn differ<T: Exact>(a: T, b: T, before: fn(T, T) -> Bool) -> Bool {
@@ -143,4 +221,39 @@ pub spec fn is_chain(ranks: [Int], strict: Bool, picks: [Int]) -> Bool {
   (every pick in picks { 0 <= pick < ranks.size }) and every j in 0..picks.size {
     every i in 0..j { follows(ranks, strict, picks[i], picks[j]) }
   }
+}
+
+spec fn is_one_rank(ranked: Ranking) -> Bool {
+  every index in ranked.order { ranked.ranks.get(index) == ranked.ranks.get(ranked.order[0]) }
+}
+
+spec fn all_tie_with_previous<T: Exact>(
+  items: [T],
+  before: fn(T, T) -> Bool,
+  order: [Int],
+) -> Bool {
+  (every index in order { 0 <= index < items.size })
+    and every at in 1..order.size { not differ(items[order[at - 1]], items[order[at]], before) }
+}
+
+spec fn all_tie_with_first<T: Exact>(items: [T], before: fn(T, T) -> Bool, order: [Int]) -> Bool {
+  (every index in order { 0 <= index < items.size }) and every index in order {
+    index == order[0] or not differ(items[order[0]], items[index], before)
+  }
+}
+
+// If all the items share a rank, the sort moved none, so its neighbors are the list's own.
+proof fn one_rank_exposes_no_nan<T: Exact>(items: [T], before: fn(T, T) -> Bool, ranked: Ranking) {
+  require lists_each_index(ranked.order, items.size) and is_by_rank(ranked.order, ranked.ranks)
+  require is_one_rank(ranked) and all_tie_with_previous(items, before, ranked.order)
+  require all_tie_with_first(items, before, ranked.order)
+  claim not has_exposed_nan(items, before)
+
+  rising_indexes_are_in_place(ranked.order)
+}
+
+proof fn rising_indexes_are_in_place(indexes: [Int]) {
+  require every index in indexes { 0 <= index < indexes.size }
+  require every at in 1..indexes.size { indexes[at - 1] < indexes[at] }
+  claim every at, index in indexes { index == at }
 }

@@ -92,12 +92,12 @@ test "a comparison that sometimes lies loses no item" (seed: u64, strict: Bool) 
 // The limit that README.md gives. A bit width is log2 rounded down, plus one.
 fn most_comparisons(size: Size) -> Int { 3 * size * size.bit_width() }
 
-// Neither call may ask more than a sort does, and two questions about each pair of sorted
-// neighbors.
+// Neither call may ask more than a sort does, two questions about each pair of sorted neighbors,
+// and three to cross-check each item.
 fn check_comparisons(items: [Int], strict: Bool) {
   var by_sort = 0, by_best = 0, by_piles = 0
   _ = items.sorted_indexes((a, b) => counted_less(a, b, edit by_sort))
-  limit = by_sort + 2 * max(items.size - 1, 0)
+  limit = by_sort + 5 * max(items.size - 1, 0)
   expect limit <= most_comparisons(items.size)
 
   _ = chains.piles(items, (a, b) => counted_less(a, b, edit by_piles), strict)
