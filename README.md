@@ -78,7 +78,9 @@ Given a valid comparison:
 
 A list with a NaN, or any other item that ties with everything, is refused if some item differs from its neighbor or from the first item.
 
-Whatever the comparison answers, `sorted` and the piles have every item exactly once, a `BadComparison` names two different items of the list, and both calls end without a panic or an overflow, unless memory runs out.
+Whatever the comparison answers, `sorted` and the piles have every item exactly once, and both calls end without a panic or an overflow, unless memory runs out.
+
+A `BadComparison` names two items at which the comparison really goes wrong. Sorting by it puts `first` ahead of `second`, and yet it says that `second` belongs ahead, or it disagrees with its own answers about the neighbors from one to the other. In `[1, NaN, 3]`, each neighbor ties with the next, but 1 is below 3. No two items are like that under a valid comparison.
 
 Once the list is sorted, `best` searches or updates its tree at most 2n + 1 times, and each of those visits at most log₂ n + 1 nodes. The rest of the O(n log n) is only tested.
 

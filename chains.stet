@@ -8,7 +8,7 @@ pub module
 must only panic explicitly
 
 import ./patience { are_disjoint, cover }
-import ./ranking { are_two_items, has_exposed_nan, lists_each_index }
+import ./ranking { goes_wrong_at, has_exposed_nan, lists_each_index }
 import ./search { ends_no_later }
 import ./strays { reshelved }
 
@@ -141,7 +141,7 @@ pub fn best<T>(
   claim if fails NoSuchItem { index } { required.has(index) and not 0 <= index < items.size }
   claim (fails WrongWeightCount) == (weights is some(given) and given.size != items.size)
   claim if fails BadComparison(_) { not is_valid_order }
-  claim if fails BadComparison { first, second } { are_two_items(first, second, items.size) }
+  claim if fails BadComparison { first, second } { goes_wrong_at(items, before, first, second) }
 
   // A NaN is reported, unless another argument is wrong too.
   claim if has_exposed_nan(items, before) {
@@ -181,7 +181,7 @@ pub fn piles<T>(items: [T], before: fn(T, T) -> Bool, strict: Bool = false) -> L
     succeeds and every pile in result { is_in_order(items, before, strict, pile) }
   }
 
-  claim if fails BadComparison { first, second } { are_two_items(first, second, items.size) }
+  claim if fails BadComparison { first, second } { goes_wrong_at(items, before, first, second) }
   claim if has_exposed_nan(items, before) { fails }
 
   // No split has fewer piles.

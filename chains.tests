@@ -32,6 +32,13 @@ test "a NaN doesn't hide that the numbers around it are out of order" {
   expect piles(readings, (a, b) => a < b) fails BadComparison { .. }
 }
 
+test "a refusal names a NaN, or two numbers that a NaN has tied together" {
+  nan = 0.0 / 0.0
+  readings = each([3.0, nan, 1.0], [1.0, nan, 3.0], [1.0, 2.0, nan])
+  expect best(readings, (a, b) => a < b) fails BadComparison { first: 0, second: 2 }
+  expect piles(readings, (a, b) => a < b) fails BadComparison { first: 0, second: 2 }
+}
+
 test "a box isn't kept inside one that it doesn't fit" {
   boxes = [(1, 9), (5, 5), (2, 2), (3, 10), (6, 6)]
   expect best(boxes, (a, b) => a.0 < b.0 and a.1 < b.1, strict: true) fails BadComparison { .. }

@@ -3,6 +3,7 @@
 // answers up in a table. Each item is a row's number, and rows may repeat.
 
 import ./chains { Chain }
+import ./ranking { goes_wrong_at }
 
 pub type Table = Set<(Int, Int)>
 
@@ -18,4 +19,15 @@ pub fn piles(items: [Int], table: Table, strict: Bool) -> List<List<Int>> {
   claim terminates
 
   chains.piles(items, (a, b) => table.has((a, b)), strict)
+}
+
+// So the claim on a BadComparison can't be met by naming two items that are merely out of order.
+pub proof fn a_valid_comparison_goes_wrong_nowhere(
+  items: [Int],
+  table: Table,
+  first: Int,
+  second: Int,
+) {
+  require is_strict_weak_order(items, (a, b) => table.has((a, b)))
+  claim not goes_wrong_at(items, (a, b) => table.has((a, b)), first, second)
 }

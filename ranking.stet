@@ -28,7 +28,7 @@ pub fn rank<T>(items: [T], before: fn(T, T) -> Bool) -> Ranking fails BadCompari
     lists_each_index(result.order, items.size) and is_by_rank(result.order, result.ranks)
   }
 
-  claim if fails BadComparison { first, second } { are_two_items(first, second, items.size) }
+  claim if fails BadComparison { first, second } { goes_wrong_at(items, before, first, second) }
   claim if has_exposed_nan(items, before) { fails }
 
   ranked = rank_by_neighbors(items, before)
@@ -54,7 +54,11 @@ fn rank_by_neighbors<T>(items: [T], before: fn(T, T) -> Bool) -> Ranking fails B
     lists_each_index(result.order, items.size) and is_by_rank(result.order, result.ranks)
   }
 
-  claim if fails BadComparison { first, second } { are_two_items(first, second, items.size) }
+  claim if fails BadComparison { first, second } { goes_wrong_at(items, before, first, second) }
+  claim if succeeds {
+    result.order == items.sorted_indexes(before) and are_ranks_by_neighbors(items, before, result)
+  }
+
   claim if succeeds and is_one_rank(result) { all_tie_with_previous(items, before, result.order) }
 
   order = items.sorted_indexes(before)
@@ -77,6 +81,12 @@ fn rank_by_neighbors<T>(items: [T], before: fn(T, T) -> Bool) -> Ranking fails B
     invariant every k in 1..min(at, order.size) {
       ranks[order[k - 1]] != ranks[order[k]]
         or not differ(items[order[k - 1]], items[order[k]], before)
+    }
+
+    invariant every j in 0..min(at, order.size) {
+      every i in 0..j {
+        (ranks[order[i]] < ranks[order[j]]) == rises_between(items, before, order, i, j)
+      }
     }
 
     (first, second) = (order[at - 1], order[at])
@@ -104,8 +114,11 @@ fn cross_check<T>(items: [T], before: fn(T, T) -> Bool, ranked: Ranking) fails B
   require ranked.ranks.size == items.size
   require every index in ranked.order { 0 <= index < items.size }
   proved require lists_each_index(ranked.order, items.size)
+  proved require is_by_rank(ranked.order, ranked.ranks)
   claim if are_ranks_of(ranked.ranks, items, before) { succeeds }
-  claim if fails BadComparison { first, second } { are_two_items(first, second, items.size) }
+  claim if are_ranks_by_neighbors(items, before, ranked) and fails BadComparison { first, second } {
+    goes_wrong_in(items, before, ranked.order, first, second)
+  }
 
   // Either every item ties with the first, or each differs from some other.
   claim if succeeds and is_one_rank(ranked) { all_tie_with_first(items, before, ranked.order) }
@@ -123,6 +136,8 @@ fn cross_check<T>(items: [T], before: fn(T, T) -> Bool, ranked: Ranking) fails B
   var neighbor = order.first_where(index => ranks[index] != ranks[peer])
   for at, index in order {
     invariant 0 <= peer < items.size
+    invariant any k in 0..max(at, 1) { order[k] == peer }
+    invariant if neighbor is some(other) { order.has(other) }
     invariant if neighbor is some(other) { 0 <= other < items.size and ranks[other] != ranks[peer] }
     invariant (neighbor is none) == is_one_rank(ranked)
     invariant if neighbor is none { peer == order[0] }
@@ -169,8 +184,45 @@ pub spec fn are_ranks_of<T: Exact>(ranks: [Int], items: [T], before: fn(T, T) ->
   }
 }
 
-pub spec fn are_two_items(first: Int, second: Int, count: Int) -> Bool {
-  0 <= first < count and 0 <= second < count and first != second
+// Sorting by the comparison puts item `first` ahead of item `second`, and yet its answers about
+// those two deny it, or differ from what its answers about the items in between add up to.
+pub spec fn goes_wrong_at<T>(
+  items: [T],
+  before: fn(T, T) -> Bool,
+  first: Int,
+  second: Int,
+) -> Bool {
+  goes_wrong_in(items, before, items.sorted_indexes(before), first, second)
+}
+
+pub spec fn goes_wrong_in<T: Exact>(
+  items: [T],
+  before: fn(T, T) -> Bool,
+  order: [Int],
+  first: Int,
+  second: Int,
+) -> Bool {
+  from = order.find(first) else return false
+  to = order.find(second) else return false
+  if not (from < to and 0 <= first < items.size and 0 <= second < items.size) { return false }
+
+  is_below = before(items[first], items[second])
+  before(items[second], items[first])
+    or (not is_below and second < first)
+    or is_below != rises_between(items, before, order, from, to)
+}
+
+// Some item from place `from` of the order up to place `to` comes before the next one.
+pub spec fn rises_between<T: Exact>(
+  items: [T],
+  before: fn(T, T) -> Bool,
+  order: [Int],
+  from: Int,
+  to: Int,
+) -> Bool {
+  (every index in order { 0 <= index < items.size }) and any at in 1..order.size {
+    from < at <= to and before(items[order[at - 1]], items[order[at]])
+  }
 }
 
 pub spec fn differ<T: Exact>(a: T, b: T, before: fn(T, T) -> Bool) -> Bool {
@@ -220,6 +272,19 @@ pub spec fn follows(ranks: [Int], strict: Bool, earlier: Int, later: Int) -> Boo
 pub spec fn is_chain(ranks: [Int], strict: Bool, picks: [Int]) -> Bool {
   (every pick in picks { 0 <= pick < ranks.size }) and every j in 0..picks.size {
     every i in 0..j { follows(ranks, strict, picks[i], picks[j]) }
+  }
+}
+
+spec fn are_ranks_by_neighbors<T: Exact>(
+  items: [T],
+  before: fn(T, T) -> Bool,
+  ranked: Ranking,
+) -> Bool {
+  Ranking { order, ranks } = ranked
+  (every index in order { 0 <= index < ranks.size }) and every j in 0..order.size {
+    every i in 0..j {
+      (ranks[order[i]] < ranks[order[j]]) == rises_between(items, before, order, i, j)
+    }
   }
 }
 
