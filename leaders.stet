@@ -1,6 +1,8 @@
 // Answers the search's one question in logarithmic time: of the chains found so far, which is the
 // best one that ends below a given rank? It's a Fenwick tree of maximums.
 
+import ./fenwick { covers, ends_in_zeros, first_covered, next_wider }
+
 // A chain, as far as the search needs to know it. `last` is the index of its last item.
 pub data Ending { weight: Total, count: Int, last: Int }
 
@@ -24,7 +26,7 @@ pub data Offer { rank: Size, ending: Ending }
 pub type Leaders {
   // The chain that every later one has to extend. Those that don't end after it are forgotten.
   pub readonly anchor: Ending,
-  // Each node has the best chain that ends at a rank from `first_rank(node)` to `node` itself.
+  // Each node has the best chain that ends at a rank from `first_covered(node)` to `node` itself.
   nodes: List<Ending>,
   // What has been offered since the anchor was set.
   pub readonly offers: ProofOnly<List<Offer>>,
@@ -108,13 +110,13 @@ pub fn Leaders.best_below(self, limit: Size) -> Ending {
   }
 
   // It visits a logarithmic number of nodes.
-  claim first_rank.calls.size <= limit.bit_width()
+  claim first_covered.calls.size <= limit.bit_width()
 
   var best = @anchor, end = limit
   spec var passes = 0
   while end > 0 {
     // Each pass clears the lowest bit that's set.
-    invariant first_rank.calls.size == passes and ends_in_zeros(end, passes)
+    invariant first_covered.calls.size == passes and ends_in_zeros(end, passes)
     invariant passes <= limit.bit_width() and end <= limit
     invariant every offer in @offers {
       if end <= offer.rank < limit { not offer.ending.beats(best) }
@@ -122,34 +124,9 @@ pub fn Leaders.best_below(self, limit: Size) -> Ending {
 
     held = @nodes[end - 1]
     if held.last > @anchor.last and held.beats(best) { best = held }
-    end = first_rank(end - 1)
+    end = first_covered(end - 1)
     spec passes += 1
   }
 
   best
-}
-
-spec fn covers(node: Size, rank: Int) -> Bool { first_rank(node) <= rank <= node }
-
-// The number's lowest bits are all clear.
-spec fn ends_in_zeros(number: Int, bits: Int) -> Bool {
-  bits >= 0 and (number & ((1 << bits) - 1)) == 0
-}
-
-// The lowest rank that a node covers.
-fn first_rank(node: Size) -> Int {
-  claim 0 <= result <= node
-
-  node & (node + 1)
-}
-
-// The next node that covers all of this one's ranks. Those in between cover none of them.
-fn next_wider(node: Size) -> Size {
-  require node < 1 << 48
-  claim result > node and first_rank(result) <= first_rank(node)
-  claim every between: Size {
-    if node < between < result { first_rank(between) > node }
-  }
-
-  node | (node + 1)
 }
