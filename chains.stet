@@ -1,5 +1,5 @@
 // Finds the best subsequence of a list that's already in order, says where the other items belong,
-// and splits a list into the fewest ordered piles.
+// plans the steps that put them there, and splits a list into the fewest ordered piles.
 //
 // Items are always named by their index in the caller's list, so they're never copied.
 
@@ -7,9 +7,12 @@ pub module
 
 must only panic explicitly
 
+part plan
+
 import ./patience { are_disjoint, cover }
 import ./ranking { goes_wrong_at, has_exposed_nan, lists_each_index }
 import ./search { ends_no_later }
+import ./steps
 import ./strays { reshelved }
 
 pub type Stray = strays.Stray
