@@ -155,10 +155,7 @@ pub fn best<T>(
   claim (fails NoSuchItem)
     == (not (fails WrongWeightCount) and any index in required { not 0 <= index < items.size })
 
-  if weights is some(given) and given.size != items.size {
-    fail WrongWeightCount { items: items.size, weights: given.size }
-  }
-
+  check_weight_count(weights, items.size)
   is_required = mark(required, items.size)
   ranked = ranking.rank(items, before)
   task = search.Task { ranks: ranked.ranks, weights, is_required, strict }
@@ -221,23 +218,29 @@ pub fn piles<T>(items: [T], before: fn(T, T) -> Bool, strict: Bool = false) -> L
   patience.deal(ranking.rank(items, before).ranks, strict)
 }
 
-// Returns whether each of the items is required.
-fn mark(required: [Int], item_count: Size) -> List<Bool> fails NoSuchItem {
+fn check_weight_count(weights: [Int]?, item_count: Size) fails WrongWeightCount {
+  if weights is some(given) and given.size != item_count {
+    fail WrongWeightCount { items: item_count, weights: given.size }
+  }
+}
+
+// Returns whether each of the items is picked.
+fn mark(picks: [Int], item_count: Size) -> List<Bool> fails NoSuchItem {
   claim if succeeds {
     result.size == item_count
-      and (every index in required { 0 <= index < item_count and result[index] })
-      and every index, is_required in result { is_required == required.has(index) }
+      and (every index in picks { 0 <= index < item_count and result[index] })
+      and every index, is_picked in result { is_picked == picks.has(index) }
   }
 
-  claim if fails NoSuchItem { index } { required.has(index) and not 0 <= index < item_count }
+  claim if fails NoSuchItem { index } { picks.has(index) and not 0 <= index < item_count }
 
-  var is_required = List.filled(item_count, false)
-  for index in required {
+  var is_picked = List.filled(item_count, false)
+  for index in picks {
     if not 0 <= index < item_count { fail NoSuchItem { index } }
-    is_required[index] = true
+    is_picked[index] = true
   }
 
-  is_required
+  is_picked
 }
 
 // The claims above are written in terms of these definitions, which are never compiled.

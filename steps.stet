@@ -4,34 +4,46 @@ import ./positions { Positions }
 
 // Positions count from 0, on the shelf as the earlier steps left it.
 pub type Step =
+  | take_off(item: Int, from: Int)
   // The item stands at `from`, and stands at `to` once it's put back.
   | move(item: Int, from: Int, to: Int)
 
 pub fn Step.item(self) -> Int {
   match self {
-    :move(item, _, _) => item
+    :take_off(item, _) | :move(item, _, _) => item
   }
 }
 
-// Puts each item that isn't kept directly after the one that's ahead of it in `order`.
-pub fn moves(order: [Int], kept: [Int]) -> List<Step> {
-  // Mark i is just ahead of where item i first stood, and the last mark is the shelf's end.
-  var marks = Positions.new(order.size + 1), steps = List<Step>()
+// Takes off each leaver, from left to right.
+pub fn take_offs(is_leaving: [Bool]) -> List<Step> {
+  var steps = List<Step>()
+  for item, leaves in is_leaving {
+    if leaves { steps.push(:take_off(item, item - steps.size)) }
+  }
+
+  steps
+}
+
+// Puts each item that isn't kept directly after the one that's ahead of it in `order`. `shelf` has
+// the items' numbers, and the other two lists have indexes into it.
+pub fn moves(shelf: [Int], order: [Int], kept: [Int]) -> List<Step> {
+  // Mark i is just ahead of where shelf[i] first stood, and the last mark is the shelf's end.
+  var marks = Positions.new(shelf.size + 1), steps = List<Step>()
 
   // The strays that follow a kept item pile up between it and the next mark, which is `target`.
   var gap = 0, target = 0
-  for item in order {
-    if gap < kept.size and kept[gap] == item {
+  for index in order {
+    if gap < kept.size and kept[gap] == index {
       gap += 1
-      target = item + 1
+      target = index + 1
       continue
     }
 
-    from = marks.get(item)
-    marks.shift_from(item + 1, -1)
+    from = marks.get(index)
+    marks.shift_from(index + 1, -1)
     to = marks.get(target)
     marks.shift_from(target, 1)
-    if from != to { steps.push(:move(item, from, to)) }
+    if from != to { steps.push(:move(shelf[index], from, to)) }
   }
 
   steps

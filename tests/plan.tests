@@ -1,6 +1,10 @@
 // The cases from the ticket that asked for `plan`, and others worked out by hand.
 
-import chains { plan }
+import chains {
+  BadComparison, Conflict, NoSuchItem, NoSuchLeaver, RequiredLeaver, WrongWeightCount, plan,
+}
+
+const nan = 0.0 / 0.0
 
 fn less(a: Int, b: Int) -> Bool { a < b }
 
@@ -21,4 +25,86 @@ test "a stray that hasn't been moved yet still takes up a place" {
 test "a stray that's already in its place has no step" {
   work = plan([1, 2, 3], less, weights: [1, -4, 1])
   expect work.kept == [0, 2] and work.steps.is_empty()
+}
+
+test "a leaver isn't kept, however heavy it is" {
+  work = plan([50, 30, 10, 20], less, weights: [9, 5, 1, 1], leavers: [0])
+  expect work.kept == [1] and work.weight == 5
+  expect work.steps == [:take_off(0, 0), :move(2, 1, 0), :move(3, 2, 1)]
+  expect work.sorted == [2, 3, 1]
+}
+
+test "a required item goes by its original number" {
+  work = plan([50, 30, 10, 20], less, weights: [9, 5, 1, 1], required: [3], leavers: [0])
+  expect work.kept == [2, 3] and work.weight == 2
+  expect work.steps == [:take_off(0, 0), :move(1, 0, 2)]
+  expect work.sorted == [2, 3, 1]
+}
+
+test "a leaver's label can be unreadable" {
+  work = plan([3.0, nan, 1.0, 2.0], (a, b) => a < b, leavers: [1])
+  expect work.kept == [2, 3]
+  expect work.steps == [:take_off(1, 1), :move(0, 0, 2)]
+}
+
+test "every item can leave" {
+  work = plan([2, 1], less, leavers: [1, 0])
+  expect work.kept.is_empty() and work.weight == 0 and work.sorted.is_empty()
+  expect work.steps == [:take_off(0, 0), :take_off(1, 0)]
+}
+
+test "failures name items by their original numbers" {
+  expect plan([9, 5, 7, 3], less, required: [1, 3], leavers: [0]) fails Conflict {
+    first: 1,
+    second: 3,
+  }
+
+  expect plan([0.0, 3.0, 0.0, nan, 1.0], (a, b) => a < b, leavers: [0, 2]) fails BadComparison {
+    first: 1,
+    second: 4,
+  }
+}
+
+test "the lowest item that's both required and leaving is reported" {
+  expect plan([9, 5, 7, 3], less, required: [1, 3], leavers: [3, 1]) fails RequiredLeaver {
+    index: 1,
+  }
+
+  expect plan([9, 5, 7, 3], less, required: [3, 2], leavers: [3, 0, 2]) fails RequiredLeaver {
+    index: 2,
+  }
+}
+
+test "the first leaver that isn't on the shelf is reported" {
+  index = each(-1, 2, Int.min_value(), Int.max_value())
+  expect plan([1, 2], less, leavers: [0, index, 7, -7]) fails NoSuchLeaver { index }
+}
+
+test "of several faults, the one that's first in the README's list is reported" {
+  shelf = [2.0, 1.0, nan, 5.0]
+  expect plan(shelf, (a, b) => a < b, weights: [1, 1, 1], required: [0, 1, 3, 8], leavers: [
+    3, 9,
+  ]) fails WrongWeightCount { items: 4, weights: 3 }
+  expect plan(shelf, (a, b) => a < b, required: [0, 1, 3, 8], leavers: [3, 9]) fails NoSuchItem {
+    index: 8,
+  }
+
+  expect plan(shelf, (a, b) => a < b, required: [0, 1, 3], leavers: [3, 9]) fails NoSuchLeaver {
+    index: 9,
+  }
+
+  expect plan(shelf, (a, b) => a < b, required: [0, 1, 3], leavers: [3]) fails RequiredLeaver {
+    index: 3,
+  }
+
+  expect plan(shelf, (a, b) => a < b, required: [0, 1], leavers: [3]) fails BadComparison { .. }
+  expect plan(shelf, (a, b) => a < b, required: [0, 1], leavers: [3, 2]) fails Conflict {
+    first: 0,
+    second: 1,
+  }
+}
+
+test "each failure says what's wrong with the item" {
+  expect "{NoSuchLeaver { index: 4 }}" == "item 4 is leaving, but isn't on the shelf"
+  expect "{RequiredLeaver { index: 1 }}" == "item 1 is both required and leaving"
 }

@@ -3,23 +3,60 @@
 import chains { Plan, Step }
 import random
 
-data Job { shelf: List<Int>, weights: List<Int>?, required: List<Int>, strict: Bool }
+data Job {
+  shelf: List<Int>,
+  weights: List<Int>?,
+  required: List<Int>,
+  strict: Bool,
+  leavers: List<Int>,
+}
 
 fn numbers(size: Size) -> List<Int> { List.filled_by(size, i => i) }
 
 fn place_of(shelf: [Int], item: Int) -> Int { shelf.find(item) else panic("an item is missing") }
 
+// The items are passed by their numbers, so that the comparison can tell if it's given a leaver.
 fn Job.plan(self) -> Plan {
-  chains.plan(@shelf, (a, b) => a < b, @weights, @required, @strict)
+  chains.plan(
+    numbers(@shelf.size),
+    (a, b) => @label(a) < @label(b),
+    @weights,
+    @required,
+    @strict,
+    @leavers,
+  )
+}
+
+fn Job.label(self, item: Int) -> Int {
+  if @leavers.has(item) { panic("a leaver's label was read") }
+  @shelf[item]
 }
 
 fn Job.plan_by_hand(self) -> Plan {
-  chain = chains.best(@shelf, (a, b) => a < b, @weights, @required, @strict)
-  sorted = numbers(@shelf.size).sorted_by(item => (@shelf[item], item))
-
   var shelf = numbers(@shelf.size), steps = List<Step>()
+  for item in 0..@shelf.size {
+    if not @leavers.has(item) { continue }
+    from = place_of(shelf, item)
+    shelf.remove(from)
+    steps.push(:take_off(item, from))
+  }
+
+  weights = @weights.map(given => shelf.map(item => given[item]))
+  required = @required.map(item => place_of(shelf, item))
+  chain = chains.best(
+    shelf.map(item => @label(item)),
+    (a, b) => a < b,
+    weights,
+    required,
+    @strict,
+  ) catch chains.Conflict(pair) {
+    fail chains.Conflict { first: shelf[pair.first], second: shelf[pair.second] }
+  }
+
+  kept = chain.kept.map(at => shelf[at])
+  sorted = shelf.sorted_by(item => (@label(item), item))
   for at, item in sorted {
-    if chain.kept.has(item) { continue }
+    if kept.has(item) { continue }
     from = place_of(shelf, item)
     shelf.remove(from)
     to = if at == 0 { 0 } else { place_of(shelf, sorted[at - 1]) + 1 }
@@ -27,7 +64,7 @@ fn Job.plan_by_hand(self) -> Plan {
     if from != to { steps.push(:move(item, from, to)) }
   }
 
-  Plan { kept: chain.kept, weight: chain.weight, sorted, steps }
+  Plan { kept, weight: chain.weight, sorted, steps }
 }
 
 // Does what a librarian would, who knows nothing of how the steps were chosen.
@@ -39,6 +76,7 @@ fn Job.carry_out(self, work: Plan) {
     touched.add(step.item())
 
     match step {
+      :take_off(item, from) => { expect shelf.remove(from) == item }
       :move(item, from, to) => {
         expect shelf.remove(from) == item and from != to
         shelf.insert(to, item)
@@ -67,5 +105,7 @@ test "it gives the steps that the model does" (seed: u64, spread: u8, strict: Bo
   shelf = List.filled_by(size, _ => rng.below(Int(spread) + 1))
   weights = if rng.below(2) == 0 { none } else { some(shelf.map(_ => rng.below(7) - 2)) }
   required = numbers(size).filter(_ => rng.below(size) == 0)
-  Job { shelf, weights, required, strict }.check()
+  picks = List.filled_by(rng.below(size + 1), _ => rng.below(size))
+  leavers = picks.filter(item => not required.has(item))
+  Job { shelf, weights, required, strict, leavers }.check()
 }
