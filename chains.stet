@@ -158,7 +158,7 @@ pub fn best<T>(
   check_weight_count(weights, items.size)
   is_required = mark(required, items.size)
   ranked = ranking.rank(items, before)
-  task = search.Task { ranks: ranked.ranks, weights, is_required, strict }
+  task = search.Task { ranks: ranked.ranks, rank_count: items.size, weights, is_required, strict }
   search.Found { kept, weight } = search.best_chain(task)
   Chain { kept, weight, strays: strays.find(ranked, kept), sorted: ranked.order }
 }

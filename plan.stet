@@ -12,6 +12,7 @@ pub data Plan {
   // The final order, which has everything but the leavers. Equal items are in the order of their
   // numbers.
   sorted: List<Int>,
+  // The leavers from left to right, then the moves and then the arrivals, both in sorted order.
   steps: List<Step>,
 }
 
@@ -33,6 +34,8 @@ RequiredLeaver is Shown {
 // leavers weren't there. It takes O(n log n) time.
 //
 // - `leavers` has the indexes of the items that must go, in any order. They're never compared.
+// - `arrivals` has new items, which are numbered from `items.size` up. They don't affect what's
+//   kept.
 // - The other arguments are as they are for `best`, so the leavers have weights too.
 pub fn plan<T>(
   items: [T],
@@ -41,6 +44,7 @@ pub fn plan<T>(
   required: [Int] = [],
   strict: Bool = false,
   leavers: [Int] = [],
+  arrivals: [T] = [],
 ) -> Plan
     fails Conflict | NoSuchItem | NoSuchLeaver | RequiredLeaver | WrongWeightCount | BadComparison {
   check_weight_count(weights, items.size)
@@ -50,18 +54,22 @@ pub fn plan<T>(
     fail RequiredLeaver { index }
   }
 
-  // The other modules never see a leaver, so their indexes have to be looked up in `numbers`.
-  numbers = List.filled_by(items.size, index => index).filter(index => not is_leaving[index])
+  // The other modules only see the remaining items followed by the arrivals, so their indexes have
+  // to be looked up in `numbers`.
+  remaining = List.filled_by(items.size, index => index).filter(index => not is_leaving[index])
+  numbers = remaining + List.filled_by(arrivals.size, index => items.size + index)
   var compared = List<read T>()
-  for number in numbers { compared.push(items[number]) }
+  for number in remaining { compared.push(items[number]) }
+  for arrival in arrivals { compared.push(arrival) }
   ranked = ranking.rank(compared, (a, b) => before(a, b)) catch BadComparison { first, second } {
     fail BadComparison { first: numbers[first], second: numbers[second] }
   }
 
-  remaining_weights = weights.map(given => numbers.map(number => given[number]))
-  remaining_required = numbers.map(number => is_required[number])
+  remaining_weights = weights.map(given => remaining.map(number => given[number]))
+  remaining_required = remaining.map(number => is_required[number])
   task = search.Task {
-    ranks: ranked.ranks,
+    ranks: ranked.ranks[..remaining.size],
+    rank_count: numbers.size,
     weights: remaining_weights,
     is_required: remaining_required,
     strict,
@@ -71,10 +79,12 @@ pub fn plan<T>(
     fail Conflict { first: numbers[first], second: numbers[second] }
   }
 
+  sorted = ranked.order.map(index => numbers[index])
+  moves = steps.moves(remaining, ranked.order.filter(index => index < remaining.size), kept)
   Plan {
     kept: kept.map(index => numbers[index]),
     weight,
-    sorted: ranked.order.map(index => numbers[index]),
-    steps: steps.take_offs(is_leaving) + steps.moves(numbers, ranked.order, kept),
+    sorted,
+    steps: steps.take_offs(is_leaving) + moves + steps.put_ins(sorted, items.size),
   }
 }

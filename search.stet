@@ -4,10 +4,10 @@
 part proofs/search
 
 import ./leaders { Ending, Leaders, empty_chain, no_item }
-import ./ranking { are_ranks, follows, is_chain, rank_limit }
+import ./ranking { follows, is_chain, rank_limit }
 
-// With no weights, each item weighs 1.
-pub data Task { ranks: [Int], weights: [Int]?, is_required: [Bool], strict: Bool }
+// Every rank is below `rank_count`. With no weights, each item weighs 1.
+pub data Task { ranks: [Int], rank_count: Size, weights: [Int]?, is_required: [Bool], strict: Bool }
 
 pub data Found { kept: List<Int>, weight: i128 }
 
@@ -96,11 +96,11 @@ fn fill_table(task: Task) -> Table fails Conflict {
   claim Leaders.best_below.calls.size <= task.ranks.size + 1
 
   ranks = task.ranks
-  var leaders = Leaders.new(ranks.size), previous = List.filled(ranks.size, no_item)
+  var leaders = Leaders.new(task.rank_count), previous = List.filled(ranks.size, no_item)
   spec var endings = List<Ending?>()
   for index, rank in ranks {
     invariant endings.size == index and previous.size == ranks.size
-    invariant leaders.rank_count() == ranks.size
+    invariant leaders.rank_count() == task.rank_count
     invariant every at, earlier in previous { no_item <= earlier < at }
     invariant is_anchor(task, endings, leaders.anchor)
     invariant task.is_free_of_conflicts(index)
@@ -135,7 +135,7 @@ fn fill_table(task: Task) -> Table fails Conflict {
     if task.is_required[index] { leaders.restart_from(ending) } else { leaders.offer(rank, ending) }
   }
 
-  Table { previous, winner: leaders.best_below(ranks.size), endings: proof_only(endings) }
+  Table { previous, winner: leaders.best_below(task.rank_count), endings: proof_only(endings) }
 }
 
 fn Task.weight(self, index: Int) -> Int {
@@ -162,7 +162,7 @@ fn trace_back(previous: [Int], last: Int, count: Size) -> List<Int> {
 }
 
 pub spec fn Task.is_valid(self) -> Bool {
-  are_ranks(@ranks)
+  (every rank in @ranks { 0 <= rank < @rank_count })
     and @is_required.size == @ranks.size
     and if @weights is some(weights) { weights.size == @ranks.size }
 }

@@ -7,10 +7,11 @@ pub type Step =
   | take_off(item: Int, from: Int)
   // The item stands at `from`, and stands at `to` once it's put back.
   | move(item: Int, from: Int, to: Int)
+  | put_in(item: Int, to: Int)
 
 pub fn Step.item(self) -> Int {
   match self {
-    :take_off(item, _) | :move(item, _, _) => item
+    :take_off(item, _) | :move(item, _, _) | :put_in(item, _) => item
   }
 }
 
@@ -44,6 +45,17 @@ pub fn moves(shelf: [Int], order: [Int], kept: [Int]) -> List<Step> {
     to = marks.get(target)
     marks.shift_from(target, 1)
     if from != to { steps.push(:move(shelf[index], from, to)) }
+  }
+
+  steps
+}
+
+// Puts in each arrival, in sorted order. All that belongs ahead of it is there by then, so it goes
+// straight to its final position.
+pub fn put_ins(sorted: [Int], first_arrival: Size) -> List<Step> {
+  var steps = List<Step>()
+  for to, item in sorted {
+    if item >= first_arrival { steps.push(:put_in(item, to)) }
   }
 
   steps

@@ -108,3 +108,55 @@ test "each failure says what's wrong with the item" {
   expect "{NoSuchLeaver { index: 4 }}" == "item 4 is leaving, but isn't on the shelf"
   expect "{RequiredLeaver { index: 1 }}" == "item 1 is both required and leaving"
 }
+
+test "the leavers go first, then the strays move, and then the arrivals go in" {
+  work = plan([77, 10, 40, 20, 99, 30, 35], less, leavers: [4, 0, 4], arrivals: [25, 5])
+  expect work.kept == [1, 3, 5, 6]
+  expect work.steps
+    == [:take_off(0, 0), :take_off(4, 3), :move(2, 1, 4), :put_in(8, 0), :put_in(7, 3)]
+  expect work.sorted == [8, 1, 3, 7, 5, 6, 2]
+}
+
+test "equal items end in the order of their numbers, even if the chain is strict" {
+  work = plan([1, 2, 2, 3], less, strict: true, arrivals: [2, 2])
+  expect work.kept == [0, 1, 3]
+  expect work.steps == [:put_in(4, 3), :put_in(5, 4)]
+  expect work.sorted == [0, 1, 2, 4, 5, 3]
+}
+
+test "an empty shelf can have arrivals" {
+  work = plan(List<Int>(), less, arrivals: [2, 1])
+  expect work.kept.is_empty() and work.weight == 0
+  expect work.steps == [:put_in(1, 0), :put_in(0, 1)]
+}
+
+test "the comparison is checked on the arrivals too" {
+  expect plan([1.0, 2.0], (a, b) => a < b, arrivals: [nan]) fails BadComparison {
+    first: 0,
+    second: 2,
+  }
+
+  expect plan([nan, 1.0, 2.0], (a, b) => a < b, leavers: [0], arrivals: [nan]) fails BadComparison {
+    first: 1,
+    second: 3,
+  }
+
+  expect plan([1, 2], (a, b) => a <= b, arrivals: [2]) fails BadComparison { .. }
+}
+
+test "an arrival can't leave, be required or have a weight" {
+  expect plan([9, 5, 7, 3], less, leavers: [4], arrivals: [6]) fails NoSuchLeaver { index: 4 }
+  expect plan([9, 5, 7, 3], less, required: [4], arrivals: [6]) fails NoSuchItem { index: 4 }
+  expect plan([9], less, weights: [1, 1], arrivals: [6]) fails WrongWeightCount {
+    items: 1,
+    weights: 2,
+  }
+}
+
+unique type Parcel { grams: Int }
+
+test "items needn't be copyable" {
+  shelf = [Parcel { grams: 3 }, Parcel { grams: 1 }]
+  work = plan(shelf, (a, b) => a.grams < b.grams, arrivals: [Parcel { grams: 2 }])
+  expect work.steps == [:move(1, 1, 0), :put_in(2, 1)]
+}

@@ -9,6 +9,7 @@ data Job {
   required: List<Int>,
   strict: Bool,
   leavers: List<Int>,
+  arrivals: List<Int>,
 }
 
 fn numbers(size: Size) -> List<Int> { List.filled_by(size, i => i) }
@@ -24,13 +25,16 @@ fn Job.plan(self) -> Plan {
     @required,
     @strict,
     @leavers,
+    @arriving(),
   )
 }
 
 fn Job.label(self, item: Int) -> Int {
   if @leavers.has(item) { panic("a leaver's label was read") }
-  @shelf[item]
+  if item < @shelf.size { @shelf[item] } else { @arrivals[item - @shelf.size] }
 }
+
+fn Job.arriving(self) -> List<Int> { numbers(@arrivals.size).map(at => @shelf.size + at) }
 
 fn Job.plan_by_hand(self) -> Plan {
   var shelf = numbers(@shelf.size), steps = List<Step>()
@@ -54,14 +58,21 @@ fn Job.plan_by_hand(self) -> Plan {
   }
 
   kept = chain.kept.map(at => shelf[at])
-  sorted = shelf.sorted_by(item => (@label(item), item))
-  for at, item in sorted {
+  sorted = (shelf + @arriving()).sorted_by(item => (@label(item), item))
+  remaining = sorted.filter(item => item < @shelf.size)
+  for at, item in remaining {
     if kept.has(item) { continue }
     from = place_of(shelf, item)
     shelf.remove(from)
-    to = if at == 0 { 0 } else { place_of(shelf, sorted[at - 1]) + 1 }
+    to = if at == 0 { 0 } else { place_of(shelf, remaining[at - 1]) + 1 }
     shelf.insert(to, item)
     if from != to { steps.push(:move(item, from, to)) }
+  }
+
+  for item in sorted.filter(item => item >= @shelf.size) {
+    to = shelf.count(other => (@label(other), other) < (@label(item), item))
+    shelf.insert(to, item)
+    steps.push(:put_in(item, to))
   }
 
   Plan { kept, weight: chain.weight, sorted, steps }
@@ -81,6 +92,7 @@ fn Job.carry_out(self, work: Plan) {
         expect shelf.remove(from) == item and from != to
         shelf.insert(to, item)
       }
+      :put_in(item, to) => shelf.insert(to, item)
     }
   }
 
@@ -107,5 +119,50 @@ test "it gives the steps that the model does" (seed: u64, spread: u8, strict: Bo
   required = numbers(size).filter(_ => rng.below(size) == 0)
   picks = List.filled_by(rng.below(size + 1), _ => rng.below(size))
   leavers = picks.filter(item => not required.has(item))
-  Job { shelf, weights, required, strict, leavers }.check()
+  arrivals = List.filled_by(rng.below(20), _ => rng.below(Int(spread) + 1))
+  Job { shelf, weights, required, strict, leavers, arrivals }.check()
+}
+
+test "it does so on every shelf of four, whichever items leave" {
+  strict = each(false, true)
+  weights = each([1, 1, 1, 1], [2, -1, 0, 1], [-1, -1, -1, -1])
+  for digits in 0..81 {
+    shelf = [1, 3, 9, 27].map(place => digits / place % 3)
+    for mask in 0..16 {
+      leavers = numbers(4).filter(item => (mask >> item) % 2 == 1)
+      Job { shelf, weights, required: [], strict, leavers, arrivals: [2, 0] }.check()
+    }
+  }
+}
+
+// Each bit says whether one value comes before another, so few of these comparisons are valid.
+test "any comparison is refused just as best refuses it, or else gives steps that work" (
+  seed: u64,
+  answers: u64,
+) {
+  var rng = random.new(seed)
+  shelf = List.filled_by(rng.below(6), _ => rng.below(8))
+  arrivals = List.filled_by(rng.below(3), _ => rng.below(8))
+  leavers = numbers(shelf.size).filter(_ => rng.below(3) == 0)
+  job = Job { shelf, weights: none, required: [], strict: false, leavers, arrivals }
+  present = numbers(shelf.size).filter(item => not leavers.has(item)) + job.arriving()
+
+  _ = chains.best(
+    present,
+    (a, b) => looks_up(answers, job.label(a), job.label(b)),
+  ) catch chains.BadComparison(pair) {
+    (first, second) = (present[pair.first], present[pair.second])
+    expect job.plan_by(answers) fails chains.BadComparison { first, second }
+    return
+  }
+
+  work = job.plan_by(answers)
+  job.carry_out(work)
+  expect work.sorted.sorted() == present
+}
+
+fn looks_up(answers: u64, a: Int, b: Int) -> Bool { a != b and (answers >> (a * 8 + b)) % 2 == 1 }
+
+fn Job.plan_by(self, answers: u64) -> Plan {
+  chains.plan(@shelf, (a, b) => looks_up(answers, a, b), leavers: @leavers, arrivals: @arrivals)
 }
