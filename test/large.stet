@@ -1,7 +1,7 @@
 // Runs long lists through the built package, checks the answers and prints the times. A quadratic
 // step would keep it from finishing. It takes the number of items, which is a million by default.
 
-import chains { Chain }
+import chains { Chain, Plan }
 import random
 
 fn less(a: Int, b: Int) -> Bool { a < b }
@@ -51,6 +51,84 @@ fn try_list(name: Str, items: [Int]) {
   check(pinned.weight == heaviest.weight, "the required items cost nothing")
   check(pinned.weight == pinned.kept.sum(index => i128(weights[index])), "the weight adds up")
   check_directions(items, pinned)
+
+  try_plan(name, items)
+}
+
+// A shelf is kept in short rows here, so that a million steps can be carried out in a few seconds.
+const row_size = 4096
+
+fn take_from(edit rows: List<List<Int>>, position: Int) -> Int {
+  var at = position, row = 0
+  while at >= rows[row].size {
+    at -= rows[row].size
+    row += 1
+  }
+
+  rows[row].remove(at)
+}
+
+fn put_at(edit rows: List<List<Int>>, position: Int, item: Int) {
+  var at = position, row = 0
+  while at > rows[row].size {
+    at -= rows[row].size
+    row += 1
+  }
+
+  rows[row].insert(at, item)
+  if rows[row].size > 2 * row_size {
+    rest = rows[row].split_off(row_size)
+    rows.insert(row + 1, rest)
+  }
+}
+
+// Carries out the steps, and returns the shelf that they leave.
+fn carry_out(size: Size, work: Plan) -> List<Int> {
+  var rows = List.filled_by(size, i => i).chunks(row_size).map(row => copy row)
+  for step in work.steps {
+    match step {
+      :take_off(item, from) => check(take_from(edit rows, from) == item, "a leaver is in its place")
+      :move(item, from, to) => {
+        check(take_from(edit rows, from) == item and from != to, "a stray is in its place")
+        put_at(edit rows, to, item)
+      }
+      :put_in(item, to) => put_at(edit rows, to, item)
+    }
+  }
+
+  rows.flatten()
+}
+
+// The last quarter of the items arrive, and a tenth of the others leave.
+fn try_plan(name: Str, items: [Int]) {
+  size = items.size - items.size / 4
+  leavers = List.filled_by(size / 10, i => i * 10).reversed()
+  var comparisons = 0
+  start = Clock.monotonic()
+  work = chains.plan(
+    items[..size],
+    (a, b) => counted_less(a, b, edit comparisons),
+    leavers: leavers,
+    arrivals: items[size..],
+  )
+  Console.print("{name}: plan took {Clock.monotonic() - start} for {work.steps.size} steps")
+
+  present = List.filled_by(items.size, i => i).filter(i => i % 10 != 0 or i / 10 >= leavers.size)
+  check(work.sorted == present.sorted_by(i => items[i]), "the final order is sorted")
+  check(carry_out(size, work) == work.sorted, "the steps give the final order")
+  check(comparisons <= 3 * items.size * items.size.bit_width(), "it compares O(n log n) times")
+}
+
+fn try_moving_everything(size: Size) {
+  start = Clock.monotonic()
+  work = chains.plan(List.filled_by(size, i => -i), less)
+  Console.print("moving all but one: plan took {Clock.monotonic() - start}")
+
+  last = size - 1
+  check(work.kept == [0] and work.steps.size == last, "all but the first item move")
+  for at, step in work.steps {
+    check(step == :move(last - at, last, at), "the last item moves up")
+  }
 }
 
 fn main() {
@@ -70,4 +148,5 @@ fn main() {
   }))
 
   try_list("random", List.filled_by(size, _ => rng.below(size)))
+  try_moving_everything(size)
 }
