@@ -1,6 +1,6 @@
 # chains
 
-A Stet package that finds the longest or heaviest subsequence that's already in order, names the fewest items that are out of place, and splits a list into the fewest ordered piles.
+A Stet package that finds the longest or heaviest subsequence that's already in order, names the fewest items that are out of place, plans the steps that sort a shelf, and splits a list into the fewest ordered piles.
 
 Add it to your program with `stet add PATH/TO/THIS/FOLDER local/chains`, and then:
 
@@ -31,6 +31,37 @@ put Woolf at the end
 [[0, 1], [2, 3, 5], [4]]
 ```
 
+To reorder a real list, ask for a plan. It can also take off items that belong elsewhere, and put in new ones:
+
+```stet
+import local/chains
+
+fn main() {
+  shelf = [77, 10, 40, 20, 99, 30, 35]
+  returns = [25, 5]
+  plan = chains.plan(shelf, (a, b) => a < b, leavers: [4, 0], arrivals: returns)
+
+  labels = shelf[..] + returns
+  for step in plan.steps {
+    match step {
+      :take_off(item, from) => Console.print("take off {labels[item]} at {from}")
+      :move(item, from, to) => Console.print("move {labels[item]} from {from} to {to}")
+      :put_in(item, to) => Console.print("put in {labels[item]} at {to}")
+    }
+  }
+
+  Console.print("{plan.sorted.map(item => labels[item])}")
+}
+```
+```text
+take off 77 at 0
+take off 99 at 3
+move 40 from 1 to 4
+put in 5 at 0
+put in 25 at 3
+[5, 10, 20, 25, 30, 35, 40]
+```
+
 demo/main.stet is a longer example, which also handles a conflict. Build and run it with `stet build demo/main.stet -o tmp/demo && tmp/demo`.
 
 ## The calls
@@ -45,25 +76,47 @@ Items can be of any type, and are always named by their index in your list.
 | `strays` | Each other item's `index` and `gap`. Gap g is just before `kept[g]`, and gap `kept.size` is the end. Put them back in the order listed |
 | `sorted` | Every item, as they stand once that's done. Equal items are in the order that they were given |
 
+`plan(items, before, weights: none, required: [], strict: false, leavers: [], arrivals: [])` returns a `Plan`:
+
+| Field | What it has |
+|-|-|
+| `kept`, `weight` | What `best` gives for the shelf without its leavers. Arrivals don't affect them |
+| `sorted` | The final order: everything but the leavers, with equal items in the order of their numbers |
+| `steps` | The steps below, in that order. `step.item()` is the item of any of them |
+
+| Step | What to do |
+|-|-|
+| `:take_off(item, from)` | Take off each leaver, from left to right |
+| `:move(item, from, to)` | Move each stray, in sorted order. It stands at `from`, and stands at `to` once it's put back: directly after the item ahead of it in `sorted`, not counting arrivals, or else at the front. A stray that's already there has no step |
+| `:put_in(item, to)` | Put in each arrival, in sorted order, so that it stands at `to` |
+
+Positions count from 0, on the shelf as the earlier steps left it. Items keep their original numbers, in failures too.
+
 `piles(items, before, strict: false)` returns the fewest subsequences that are each in order, and between them have every item.
 
 - `before(a, b)` says whether a sorts before b. It has to be *valid*, meaning one that you could sort by (a strict weak order), as `a < b` is.
 - `weights` has one Int for each item, which may be zero or negative. Of equally heavy chains, the longest is kept.
 - `required` has the indexes of the items that must stay, in any order.
+- `leavers` has the indexes of the items that must go, in any order. They have weights like the others, but are never given to `before`.
+- `arrivals` has new items. On a shelf of n items, they're numbered n, n + 1 and so on. They have no weights, and can't be required.
 - Equal items are in order. With `strict: true`, each item of a chain or a pile has to be above the last.
 
 | Failure | When |
 |-|-|
-| `Conflict { first, second }` | These two items are both required, but aren't in order |
-| `NoSuchItem { index }` | A required index isn't in the list |
 | `WrongWeightCount { items, weights }` | There isn't one weight for each item |
+| `NoSuchItem { index }` | A required index isn't in the list |
+| `NoSuchLeaver { index }` | A leaver's index isn't on the shelf. It names the first such that was given |
+| `RequiredLeaver { index }` | An item is both required and leaving. It names the lowest |
 | `BadComparison { first, second }` | The comparison contradicted itself, as `<=` does on equal items, and `<` on floats that include a NaN. This is the only failure of `piles` |
+| `Conflict { first, second }` | These two items are both required, but aren't in order |
 
-Each item is only checked against a few others for that, since checking a whole comparison would take quadratic time. So two kinds of mistake can still get an answer that means nothing:
+If several things are wrong, the first in that table is reported. `plan` checks the comparison on the remaining items followed by the arrivals.
+
+A NaN is refused, and partial orders aren't supported. But each item is only checked against a few others, since checking a whole comparison would take quadratic time. So two kinds of mistake can still get an answer that means nothing:
 - A list that starts with a NaN, and has a NaN between any two numbers that differ, such as `[NaN, 3, NaN, 1]`.
 - A comparison whose ties don't mean "equal", such as "fits inside" on boxes or `a + 5 < b`. It's usually refused, but not always.
 
-Both calls take O(n log n) time and O(n) memory. On a million Ints, `best` took about 0.1 s if they were nearly sorted and 0.4 s if they were random, and `piles` took under 0.2 s.
+Each call takes O(n log n) time and O(n) memory, where n counts the arrivals too. On a million Ints, `best` took about 0.1 s if they were nearly sorted and 0.4 s if they were random, and `piles` took under 0.2 s. `plan` takes about as long as `best`, and up to 0.2 s more if nearly everything moves.
 
 ## What's proved
 Given a valid comparison:

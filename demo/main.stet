@@ -1,6 +1,6 @@
 // A librarian has scanned a shelf, and wants it in order with as little lifting as possible.
 
-import chains { Chain }
+import chains { Chain, Plan }
 
 data Book { call_number: Text, grams: Int }
 
@@ -14,6 +14,18 @@ fn print_moves(shelf: [Book], chain: Chain) {
     }
 
     Console.print("  put {shelf[stray.index].call_number} {place}")
+  }
+}
+
+// `books` has the shelf followed by the arrivals, which is how a plan numbers them.
+fn print_steps(books: [Book], plan: Plan) {
+  for step in plan.steps {
+    book = books[step.item()].call_number
+    Console.print(match step {
+      :take_off(_, from) => "  take off {book} at {from}"
+      :move(_, from, to) => "  move {book} from {from} to {to}"
+      :put_in(_, to) => "  put in {book} at {to}"
+    })
   }
 }
 
@@ -44,6 +56,16 @@ fn main() {
     (first, second) = (shelf[pair.first], shelf[pair.second])
     Console.print("  {first.call_number} and {second.call_number} can't both stay")
   }
+
+  Console.print("Step by step, if 598 AUD belongs elsewhere and two books have come back:")
+  returns = [
+    Book { call_number: "822 SHA", grams: 500 },
+    Book { call_number: "150 JAM", grams: 800 },
+  ]
+  print_steps(
+    shelf[..] + returns,
+    chains.plan(shelf, is_shelved_before, leavers: [3], arrivals: returns),
+  )
 
   Console.print("To load them, left to right, on the fewest carts that are each in order:")
   for pile in chains.piles(shelf, is_shelved_before) {

@@ -1,5 +1,5 @@
 #!/bin/sh
-# Follows README.md as a user would: adds the package to a new program, and runs the example there.
+# Follows README.md as a user would: adds the package to a new program, and runs the examples there.
 set -eu
 
 package=$PWD
@@ -7,9 +7,12 @@ program=$(mktemp -d)
 trap 'rm -rf "$program"' EXIT
 cd "$program"
 
-# Prints what's in the README's code block of this kind.
+# Prints what's in one of the README's code blocks, given its kind and its number.
 readme_block() {
-  sed -n "/^\`\`\`$1\$/,/^\`\`\`\$/p" "$package/README.md" | sed '1d;$d'
+  awk -v fence="\`\`\`$1" -v wanted="$2" '
+    /^```/ { is_inside = $0 == fence && ++seen == wanted; next }
+    is_inside
+  ' "$package/README.md"
 }
 
 stet new . tool empty
@@ -18,8 +21,10 @@ stet add "$package" local/chains > added.txt 2>&1 || { cat added.txt; exit 1; }
 # There's no warning of a guard that could panic, or of a loop that may not end.
 if grep -E 'unproved|may not terminate' added.txt; then exit 1; fi
 
-readme_block stet > src/main.stet
-readme_block text > expected.txt
-test -s expected.txt
-stet run > printed.txt
-diff -u expected.txt printed.txt
+for example in 1 2; do
+  readme_block stet $example > src/main.stet
+  readme_block text $example > expected.txt
+  test -s expected.txt
+  stet run > printed.txt
+  diff -u expected.txt printed.txt
+done
