@@ -129,25 +129,37 @@ Given a valid comparison:
 - Each pile is in order, and no split has fewer piles.
 - Each item is on the first pile that it may follow. No pile is empty, and they're listed by their first items.
 
-A list with a NaN, or any other item that ties with everything, is refused if some item differs from its neighbor or from the first item.
+And for a plan, given a comparison that's valid on the remaining items and the arrivals:
+- The kept items are in order and include the required ones, none is a leaver or an arrival, and `weight` is their total.
+- Leavers aside, no other such subsequence is heavier, or as heavy and longer. Ties go as they do for `best`, and so does a `Conflict`.
+- `sorted` is in order, with equal items in the order of their numbers, and the comparison is never refused.
 
-Whatever the comparison answers, `sorted` and the piles have every item exactly once, and both calls end without a panic or an overflow, unless memory runs out.
+Whatever the comparison answers:
+- If you carry out a plan's steps in order, each item is where its step says, and you end with `sorted`. That has every arrival and every shelf item but the leavers, once each.
+- No step touches a kept or required item, no item has two steps, and no move puts an item back where it was.
+- `plan` reports a wrong number of weights, a required index, a leaver's index or a required leaver whenever that's the first thing wrong, and never otherwise. It names the first leaver given that isn't on the shelf, or the lowest that's required.
+- For `best` and `piles`, `sorted` and the piles have every item exactly once.
+- All three calls end without a panic or an overflow, unless memory runs out.
 
-A `BadComparison` names two items at which the comparison really goes wrong. Sorting by it puts `first` ahead of `second`, and yet it says that `second` belongs ahead, or it disagrees with its own answers about the neighbors from one to the other. In `[1, NaN, 3]`, each neighbor ties with the next, but 1 is below 3. No two items are like that under a valid comparison.
+A list with a NaN, or any other item that ties with everything, is refused if some item differs from its neighbor or from the first item. For a plan, that list is the remaining items followed by the arrivals.
 
-Once the list is sorted, `best` searches or updates its tree at most 2n + 1 times, and each of those visits at most log₂ n + 1 nodes. The rest of the O(n log n) is only tested.
+A `BadComparison` names two items at which the comparison really goes wrong. Sorting by it puts `first` ahead of `second`, and yet it says that `second` belongs ahead, or it disagrees with its own answers about the neighbors from one to the other. In `[1, NaN, 3]`, each neighbor ties with the next, but 1 is below 3. No two items are like that under a valid comparison. For a plan, this is proved of the function that does its sorting, and `plan`'s own claim is that it names two different items, neither of them a leaver.
 
-The claims are in chains.stet, and those on the tree are in search.stet and leaders.stet. They're checked for lists of Ints with any table of answers as the comparison (proved.stet), and the code does nothing with an item but compare it. They assume a comparison that has no effects, and that doesn't itself panic or hang.
+Once the list is sorted, `best` searches or updates its tree at most 2n + 1 times, and each of those visits at most log₂ n + 1 nodes. Each look or update in the tree that gives a plan its positions also visits a logarithmic number of nodes. The rest of the O(n log n) is only tested.
+
+The claims are in chains.stet and plan.stet, and those on the trees are in search.stet, leaders.stet and positions.stet. They're checked for lists of Ints with any table of answers as the comparison (proved.stet), and the code does nothing with an item but compare it. They assume a comparison that has no effects, and that doesn't itself panic or hang.
 
 ## What's only tested
+- That a plan's steps come in the order given above, and that each stray goes directly after the item ahead of it. The tests compare them with a model that moves the items of a real list.
+- That a leaver is never given to the comparison, and that `plan` refuses just the comparisons that `best` does.
 - That `<=` is refused on equal items, and that this is reported ahead of a conflict.
 - That "fits inside" and a comparison with a tolerance are refused, on one list each.
 - That a comparison which changes its answers loses no item.
 - The failures' messages.
-- That either call runs your comparison at most 3n(log₂ n + 1) times: as often as std's sort does, and at most five more times for each item. The tests count the calls on random lists, on patterns, and on lists made to defeat a quicksort. The prover can't count the calls that the sort makes.
-- That large lists are handled quickly. test/large.stet runs a million items in five patterns.
-- That the example above prints what it says, and that `stet add` warns of no unproved guard or loop. test/importer.sh tries both in a new program.
+- That `best` and `piles` each run your comparison at most 3n(log₂ n + 1) times: as often as std's sort does, and at most five more times for each item. The tests count the calls on random lists, on patterns, and on lists made to defeat a quicksort. For `plan`, only the overall limit is tested, on the large lists. The prover can't count the calls that the sort makes.
+- That large lists are handled quickly. test/large.stet runs a million items in five patterns, and carries out every step of their plans.
+- That the examples above print what they say, and that `stet add` warns of no unproved guard or loop. test/importer.sh tries them in a new program.
 
-The tests also compare both calls with models that try every subsequence and every split of a short list, and `piles` with one that deals a longer list by hand.
+The tests also compare `best` and `piles` with models that try every subsequence and every split of a short list, and `piles` with one that deals a longer list by hand.
 
 Memory use is neither proved nor tested. Measured by hand, all of test/large.stet peaked at about 120 bytes an item, for one to four million items.

@@ -7,12 +7,15 @@ pub module
 
 must only panic explicitly
 
-part plan
+part plan, proofs/plan
 
 import ./patience { are_disjoint, cover }
-import ./ranking { goes_wrong_at, has_exposed_nan, lists_each_index }
-import ./search { ends_no_later }
-import ./steps
+import ./ranking {
+  Ranking, are_ranks, are_ranks_of, goes_wrong_at, has_exposed_nan, is_by_rank, is_chain,
+  lists_each_index,
+}
+import ./search { ends_no_later, weight_at }
+import ./steps { are_economical, carried_out, is_rising, renumbered }
 import ./strays { reshelved }
 
 pub type Stray = strays.Stray
@@ -233,6 +236,9 @@ fn mark(picks: [Int], item_count: Size) -> List<Bool> fails NoSuchItem {
   }
 
   claim if fails NoSuchItem { index } { picks.has(index) and not 0 <= index < item_count }
+  claim if fails NoSuchItem { index } {
+    picks.first_where(pick => not 0 <= pick < item_count) == index
+  }
 
   var is_picked = List.filled(item_count, false)
   for index in picks {

@@ -47,23 +47,115 @@ pub fn plan<T>(
   arrivals: [T] = [],
 ) -> Plan
     fails Conflict | NoSuchItem | NoSuchLeaver | RequiredLeaver | WrongWeightCount | BadComparison {
+  spec all = items + arrivals
+  spec compared = picked(items, remaining_numbers(items.size, leavers)) + arrivals
+  spec is_valid_order = is_strict_weak_order(compared, before)
+  spec are_arguments_valid = (weights is none or weights?.size == items.size)
+    and (every index in required { 0 <= index < items.size and not leavers.has(index) })
+    and every index in leavers { 0 <= index < items.size }
+
+  // Each item is where its step says, and the steps end with the final order. That has the arrivals
+  // and all but the leavers, once each, even if the comparison is nonsense.
+  claim if succeeds {
+    carried_out(range_list(0, items.size), result.steps) == some(result.sorted)
+  }
+
+  claim if succeeds {
+    result.sorted.all_distinct(item => item) and every item: Int {
+      result.sorted.has(item) == (0 <= item < all.size and not leavers.has(item))
+    }
+  }
+
+  claim if is_valid_order and succeeds { is_stably_sorted(all, before, result.sorted) }
+
+  // No item has two steps, no step does nothing, and none touches a kept or required item.
+  claim if succeeds {
+    are_economical(result.steps) and has_all(result.kept, required)
+  }
+
+  claim if succeeds {
+    every step in result.steps { not result.kept.has(step.item()) }
+  }
+
+  // The kept items are in order, and none of them is a leaver or an arrival.
+  claim if is_valid_order and succeeds {
+    is_in_order(items, before, strict, result.kept) and has_none(result.kept, leavers)
+  }
+
+  claim if succeeds { result.weight == total(weights, result.kept) }
+
+  // Leavers aside, no other chain is heavier, or as heavy and longer, or ties and ends sooner.
+  claim if is_valid_order and succeeds {
+    every other: List<Int> {
+      if is_in_order(items, before, strict, other)
+          and has_all(other, required)
+          and has_none(other, leavers) {
+        is_as_good(weights, result.kept, other)
+      }
+    }
+  }
+
+  // A conflict names two required items that are out of order.
+  claim if is_valid_order and fails Conflict { first, second } {
+    required.has(first)
+      and required.has(second)
+      and 0 <= first < second < items.size
+      and not may_follow(items[first], items[second], before, strict)
+  }
+
+  // It's the first conflict, and no required item stands between its two.
+  claim if is_valid_order and fails Conflict { first, second } {
+    every later in required {
+      not first < later < second and every earlier in required {
+        if earlier < later < second { may_follow(items[earlier], items[later], before, strict) }
+      }
+    }
+  }
+
+  // Each wrong argument is reported, unless one that's listed above it is wrong too.
+  claim (fails WrongWeightCount) == (weights is some(given) and given.size != items.size)
+  claim (fails NoSuchItem)
+    == (not (fails WrongWeightCount) and any index in required { not 0 <= index < items.size })
+  claim (fails NoSuchLeaver)
+    == (not (fails WrongWeightCount)
+      and not (fails NoSuchItem)
+      and any index in leavers { not 0 <= index < items.size })
+  claim are_arguments_valid == (succeeds or (fails BadComparison) or (fails Conflict))
+
+  claim if fails NoSuchItem { index } { required.has(index) and not 0 <= index < items.size }
+  claim if fails NoSuchLeaver { index } {
+    leavers.first_where(leaver => not 0 <= leaver < items.size) == index
+  }
+
+  claim if fails RequiredLeaver { index } {
+    required.has(index)
+      and leavers.has(index)
+      and every other in leavers { other >= index or not required.has(other) }
+  }
+
+  // The comparison is checked as `best` checks it, on the remaining items and then the arrivals.
+  claim if fails BadComparison(_) { not is_valid_order }
+  claim if are_arguments_valid and has_exposed_nan(compared, before) { fails BadComparison }
+  claim if fails BadComparison { first, second } {
+    first != second
+      and every item in [first, second] { 0 <= item < all.size and not leavers.has(item) }
+  }
+
   check_weight_count(weights, items.size)
   is_required = mark(required, items.size)
-  is_leaving = mark(leavers, items.size) catch NoSuchItem { index } { fail NoSuchLeaver { index } }
-  if leavers.filter(index => is_required[index]).min() is some(index) {
-    fail RequiredLeaver { index }
-  }
+  is_leaving = mark_leavers(leavers, is_required)
 
   // The other modules only see the remaining items followed by the arrivals, so their indexes have
   // to be looked up in `numbers`.
-  remaining = List.filled_by(items.size, index => index).filter(index => not is_leaving[index])
+  remaining = unmarked(is_leaving)
   numbers = remaining + List.filled_by(arrivals.size, index => items.size + index)
-  var compared = List<read T>()
-  for number in remaining { compared.push(items[number]) }
-  for arrival in arrivals { compared.push(arrival) }
-  ranked = ranking.rank(compared, (a, b) => before(a, b)) catch BadComparison { first, second } {
-    fail BadComparison { first: numbers[first], second: numbers[second] }
+  prove remaining == remaining_numbers(items.size, leavers)
+  proof numbers_are_those_present(numbers, items.size, leavers, arrivals.size)
+  prove every at, number in numbers {
+    0 <= number < all.size and identical(compared[at], all[number])
   }
+
+  ranked = rank_present(items, remaining, arrivals, numbers, before)
 
   remaining_weights = weights.map(given => remaining.map(number => given[number]))
   remaining_required = remaining.map(number => is_required[number])
@@ -75,16 +167,191 @@ pub fn plan<T>(
     strict,
   }
 
+  prove is_task_for(task, remaining, items.size, weights, required, leavers)
+  prove if is_valid_order { has_ranks_for(task, remaining, items, before) }
   search.Found { kept, weight } = search.best_chain(task) catch Conflict { first, second } {
-    fail Conflict { first: numbers[first], second: numbers[second] }
+    proof if is_valid_order {
+      renumbered_conflict_is_first(
+        task, remaining, items, before, weights, required, leavers, first, second,
+      )
+    }
+
+    fail renumber_conflict(first, second, remaining)
   }
 
-  sorted = ranked.order.map(index => numbers[index])
-  moves = steps.moves(remaining, ranked.order.filter(index => index < remaining.size), kept)
+  kept_numbers = renumber(kept, remaining)
+  proof renumbered_chain_is_allowed(
+    task, remaining, items, before, weights, required, leavers, kept,
+  )
+  prove has_all(kept_numbers, required)
+  proof if is_valid_order {
+    renumbered_chain_is_best(task, remaining, items, before, weights, required, leavers, kept)
+  }
+
+  sorted = renumber(ranked.order, numbers)
+  proof renumbered_order_has_each_item(ranked.order, numbers)
+  prove if is_valid_order { is_stably_sorted(all, before, sorted) } by {
+    renumbered_order_is_sorted(ranked, numbers, compared, all, before)
+  }
+
   Plan {
-    kept: kept.map(index => numbers[index]),
+    kept: kept_numbers,
     weight,
     sorted,
-    steps: steps.take_offs(is_leaving) + moves + steps.put_ins(sorted, items.size),
+    steps: steps.list(is_leaving, numbers, remaining.size, ranked, kept, sorted),
   }
+}
+
+// Returns whether each of the items is leaving.
+fn mark_leavers(leavers: [Int], is_required: [Bool]) -> List<Bool>
+    fails NoSuchLeaver | RequiredLeaver {
+  spec count = is_required.size
+
+  claim if succeeds { result.size == is_required.size }
+  claim if succeeds {
+    every index, is_leaving in result { is_leaving == leavers.has(index) }
+  }
+
+  claim succeeds == every index in leavers { 0 <= index < count and not is_required[index] }
+  claim (fails NoSuchLeaver) == any index in leavers { not 0 <= index < count }
+  claim if fails NoSuchLeaver { index } {
+    leavers.first_where(leaver => not 0 <= leaver < count) == index
+  }
+
+  claim if fails RequiredLeaver { index } {
+    leavers.has(index)
+      and is_required[index]
+      and every other in leavers { other >= index or not is_required[other] }
+  }
+
+  is_leaving = mark(leavers, is_required.size) catch NoSuchItem { index } {
+    fail NoSuchLeaver { index }
+  }
+
+  if leavers.filter(index => is_required[index]).min() is some(index) {
+    fail RequiredLeaver { index }
+  }
+
+  is_leaving
+}
+
+fn unmarked(marks: [Bool]) -> List<Int> {
+  claim result == range_list(0, marks.size).filter(index => not marks[index])
+  claim every index in result { 0 <= index < marks.size }
+
+  var indexes = List<Int>()
+  for index, is_marked in marks {
+    invariant indexes == range_list(0, index).filter(at => not marks[at])
+
+    if not is_marked { indexes.push(index) }
+  }
+
+  indexes
+}
+
+// Ranks the remaining items followed by the arrivals, without copying any.
+fn rank_present<T>(
+  items: [T],
+  remaining: [Int],
+  arrivals: [T],
+  numbers: [Int],
+  before: fn(T, T) -> Bool,
+) -> Ranking fails BadComparison {
+  require every number in remaining { 0 <= number < items.size }
+  require numbers.size == remaining.size + arrivals.size
+  proved require is_rising(numbers)
+  spec compared = picked(items, remaining) + arrivals
+
+  claim if is_strict_weak_order(compared, before) {
+    succeeds and are_ranks_of(result.ranks, compared, before)
+  }
+
+  claim if has_exposed_nan(compared, before) { fails }
+  claim if fails BadComparison { first, second } {
+    first != second and numbers.has(first) and numbers.has(second)
+  }
+
+  claim if succeeds { result.ranks.size == numbers.size }
+  claim if succeeds {
+    are_ranks(result.ranks)
+      and lists_each_index(result.order, numbers.size)
+      and is_by_rank(result.order, result.ranks)
+  }
+
+  var present = List<read T>()
+  for at, number in remaining {
+    invariant identical(present, compared[..at])
+
+    present.push(items[number])
+  }
+
+  for at, arrival in arrivals {
+    invariant identical(present, compared[..remaining.size + at])
+
+    present.push(arrival)
+  }
+
+  prove identical(present, compared)
+  rank_numbered(present, numbers, before)
+}
+
+// Ranks the items as `best` does, but names them by these numbers if it fails.
+fn rank_numbered<T>(items: [T], numbers: [Int], before: fn(T, T) -> Bool) -> Ranking
+    fails BadComparison {
+  require numbers.size == items.size
+  claim if succeeds { result.ranks.size == items.size }
+  claim if fails BadComparison { first, second } {
+    any i in 0..numbers.size {
+      any j in 0..numbers.size {
+        numbers[i] == first and numbers[j] == second and goes_wrong_at(items, before, i, j)
+      }
+    }
+  }
+
+  ranking.rank(items, before) catch BadComparison { first, second } {
+    fail BadComparison { first: numbers[first], second: numbers[second] }
+  }
+}
+
+fn renumber(indexes: [Int], numbers: [Int]) -> List<Int> {
+  proved require every index in indexes { 0 <= index < numbers.size }
+  claim result == renumbered(indexes, numbers)
+
+  indexes.map(index => numbers[index])
+}
+
+// An importer's check can't use claims to remove a guard in generic code, so this stands apart.
+fn renumber_conflict(first: Int, second: Int, numbers: [Int]) -> Conflict {
+  proved require 0 <= first < second < numbers.size
+
+  Conflict { first: numbers[first], second: numbers[second] }
+}
+
+pub spec fn remaining_numbers(item_count: Int, leavers: [Int]) -> List<Int> {
+  claim is_rising(result)
+  claim every number: Int {
+    result.has(number) == (0 <= number < item_count and not leavers.has(number))
+  }
+
+  range_list(0, item_count).filter(index => not leavers.has(index))
+}
+
+pub spec fn picked<T: Exact>(items: [T], picks: [Int]) -> List<T> {
+  require every pick in picks { 0 <= pick < items.size }
+
+  picks.map(pick => items[pick])
+}
+
+pub spec fn has_none(picks: [Int], leavers: [Int]) -> Bool {
+  every pick in picks { not leavers.has(pick) }
+}
+
+// The picks are heavier, or as heavy and longer, or tie with the others and end no later.
+pub spec fn is_as_good(weights: [Int]?, picks: [Int], other: [Int]) -> Bool {
+  if total(weights, picks) != total(weights, other) {
+    return total(weights, picks) > total(weights, other)
+  }
+
+  if picks.size != other.size { return picks.size > other.size }
+  ends_no_later(picks, other)
 }

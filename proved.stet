@@ -2,7 +2,7 @@
 // that the package gives it, so these calls give it every possible comparison: one that looks its
 // answers up in a table. Each item is a row's number, and rows may repeat.
 
-import ./chains { Chain }
+import ./chains { Chain, Plan }
 import ./ranking { goes_wrong_at }
 
 pub type Table = Set<(Int, Int)>
@@ -12,6 +12,21 @@ pub fn best(items: [Int], table: Table, weights: [Int]?, required: [Int], strict
   claim terminates
 
   chains.best(items, (a, b) => table.has((a, b)), weights, required, strict)
+}
+
+pub fn plan(
+  items: [Int],
+  table: Table,
+  weights: [Int]?,
+  required: [Int],
+  strict: Bool,
+  leavers: [Int],
+  arrivals: [Int],
+) -> Plan {
+  claim never panics
+  claim terminates
+
+  chains.plan(items, (a, b) => table.has((a, b)), weights, required, strict, leavers, arrivals)
 }
 
 pub fn piles(items: [Int], table: Table, strict: Bool) -> List<List<Int>> {

@@ -23,12 +23,17 @@ pub fn rank<T>(items: [T], before: fn(T, T) -> Bool) -> Ranking fails BadCompari
     succeeds and are_ranks_of(result.ranks, items, before)
   }
 
-  claim if succeeds { result.ranks.size == items.size and are_ranks(result.ranks) }
+  claim if succeeds { result.ranks.size == items.size }
+  claim if succeeds { are_ranks(result.ranks) }
   claim if succeeds {
     lists_each_index(result.order, items.size) and is_by_rank(result.order, result.ranks)
   }
 
   claim if fails BadComparison { first, second } { goes_wrong_at(items, before, first, second) }
+  claim if fails BadComparison { first, second } {
+    0 <= first < items.size and 0 <= second < items.size
+  }
+
   claim if has_exposed_nan(items, before) { fails }
 
   ranked = rank_by_neighbors(items, before)
@@ -43,7 +48,11 @@ fn rank_by_neighbors<T>(items: [T], before: fn(T, T) -> Bool) -> Ranking fails B
     succeeds and are_ranks_of(result.ranks, items, before)
   }
 
-  // These two are kept short, so that an importer's check can use them to remove guards.
+  // These three are kept short, so that an importer's check can use them to remove guards.
+  claim if fails BadComparison { first, second } {
+    0 <= first < items.size and 0 <= second < items.size
+  }
+
   claim if succeeds { result.ranks.size == items.size }
   claim if succeeds {
     every index in result.order { 0 <= index < items.size }
@@ -116,6 +125,10 @@ fn cross_check<T>(items: [T], before: fn(T, T) -> Bool, ranked: Ranking) fails B
   proved require lists_each_index(ranked.order, items.size)
   proved require is_by_rank(ranked.order, ranked.ranks)
   claim if are_ranks_of(ranked.ranks, items, before) { succeeds }
+  claim if fails BadComparison { first, second } {
+    0 <= first < items.size and 0 <= second < items.size
+  }
+
   claim if are_ranks_by_neighbors(items, before, ranked) and fails BadComparison { first, second } {
     goes_wrong_in(items, before, ranked.order, first, second)
   }
@@ -317,7 +330,7 @@ proof fn one_rank_exposes_no_nan<T: Exact>(items: [T], before: fn(T, T) -> Bool,
   rising_indexes_are_in_place(ranked.order)
 }
 
-proof fn rising_indexes_are_in_place(indexes: [Int]) {
+pub proof fn rising_indexes_are_in_place(indexes: [Int]) {
   require every index in indexes { 0 <= index < indexes.size }
   require every at in 1..indexes.size { indexes[at - 1] < indexes[at] }
   claim every at, index in indexes { index == at }

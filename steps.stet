@@ -1,6 +1,9 @@
 // Works out the steps of a plan, and the positions that each one finds on the shelf.
 
+part proofs/steps
+
 import ./positions { Positions }
+import ./ranking { Ranking, is_by_rank, lists_each_index, rising_indexes_are_in_place }
 
 // Positions count from 0, on the shelf as the earlier steps left it.
 pub type Step =
@@ -15,10 +18,59 @@ pub fn Step.item(self) -> Int {
   }
 }
 
+// Lists all of a plan's steps. `numbers` has those of the remaining items and then the arrivals,
+// and `ranked` and `kept` have indexes into it.
+pub fn list(
+  is_leaving: [Bool],
+  numbers: [Int],
+  remaining_count: Size,
+  ranked: Ranking,
+  kept: [Int],
+  sorted: [Int],
+) -> List<Step> {
+  proved require remaining_count <= numbers.size and is_rising(numbers)
+  proved require numbers[..remaining_count]
+    == range_list(0, is_leaving.size).filter(item => not is_leaving[item])
+  proved require every at in remaining_count..numbers.size { numbers[at] >= is_leaving.size }
+  proved require lists_each_index(ranked.order, numbers.size)
+    and is_by_rank(ranked.order, ranked.ranks)
+  proved require is_rising(kept) and is_by_rank(kept, ranked.ranks)
+  proved require every index in kept { 0 <= index < remaining_count }
+  proved require sorted == renumbered(ranked.order, numbers)
+  claim carried_out(range_list(0, is_leaving.size), result) == some(sorted)
+  claim are_economical(result)
+  claim every step in result {
+    every index in kept { step.item() != numbers[index] }
+  }
+
+  remaining = numbers[..remaining_count]
+  prove every item in remaining { 0 <= item < is_leaving.size and not is_leaving[item] }
+  order = ranked.order.filter(index => index < remaining_count)
+  proof dropping_arrivals(ranked.order, ranked.ranks, numbers, remaining_count, is_leaving.size)
+  first = take_offs(is_leaving)
+  second = moves(remaining, order, kept)
+  third = put_ins(sorted, is_leaving.size)
+  proof carrying_out_in_parts(range_list(0, is_leaving.size), first, second)
+  proof carrying_out_in_parts(range_list(0, is_leaving.size), first + second, third)
+  first + second + third
+}
+
 // Takes off each leaver, from left to right.
-pub fn take_offs(is_leaving: [Bool]) -> List<Step> {
+fn take_offs(is_leaving: [Bool]) -> List<Step> {
+  spec shelf = range_list(0, is_leaving.size)
+
+  claim carried_out(shelf, result) == some(shelf.filter(item => not is_leaving[item]))
+  claim are_economical(result)
+  claim every step in result { is_leaving.get(step.item()) == true }
+
   var steps = List<Step>()
   for item, leaves in is_leaving {
+    invariant carried_out(shelf, steps)
+      == some(shelf[..item].filter(x => not is_leaving[x]) + shelf[item..])
+    invariant shelf[..item].filter(x => not is_leaving[x]).size == item - steps.size
+    invariant are_economical(steps)
+    invariant every step in steps { step.item() < item and is_leaving.get(step.item()) == true }
+
     if leaves { steps.push(:take_off(item, item - steps.size)) }
   }
 
@@ -27,36 +79,133 @@ pub fn take_offs(is_leaving: [Bool]) -> List<Step> {
 
 // Puts each item that isn't kept directly after the one that's ahead of it in `order`. `shelf` has
 // the items' numbers, and the other two lists have indexes into it.
-pub fn moves(shelf: [Int], order: [Int], kept: [Int]) -> List<Step> {
+fn moves(shelf: [Int], order: [Int], kept: [Int]) -> List<Step> {
+  proved require shelf.all_distinct(item => item)
+  proved require lists_each_index(order, shelf.size)
+  proved require every index in kept { 0 <= index < shelf.size }
+  proved require every j in 0..order.size {
+    every i in 0..j {
+      if kept.has(order[i]) and kept.has(order[j]) { order[i] < order[j] }
+    }
+  }
+
+  claim carried_out(shelf, result) == some(renumbered(order, shelf))
+  claim are_economical(result)
+  claim every step in result {
+    any index in order { step.item() == shelf[index] and not kept.has(index) }
+  }
+
+  var is_kept = List.filled(shelf.size, false)
+  for index in kept { is_kept[index] = true }
+  prove every index, keeps in is_kept { keeps == kept.has(index) }
+
   // Mark i is just ahead of where shelf[i] first stood, and the last mark is the shelf's end.
   var marks = Positions.new(shelf.size + 1), steps = List<Step>()
 
-  // The strays that follow a kept item pile up between it and the next mark, which is `target`.
-  var gap = 0, target = 0
-  for index in order {
-    if gap < kept.size and kept[gap] == index {
-      gap += 1
+  // The strays that follow a kept item gather between it and the next mark, which is `target`.
+  var target = 0
+
+  // The shelf as it stands, and where each item that has had its turn is on it.
+  spec var row: List<Int> = shelf
+  spec var places = List<Int>()
+  for at, index in order {
+    invariant carried_out(shelf, steps) == some(row)
+    invariant places.size == at and is_layout(shelf, order, row, marks.all, places, target)
+    invariant every k in at..order.size {
+      if is_kept[order[k]] { order[k] >= target }
+    }
+
+    invariant are_economical(steps)
+    invariant every step in steps {
+      any k in 0..at { step.item() == shelf[order[k]] and not is_kept[order[k]] }
+    }
+
+    if is_kept[index] {
+      proof keeping_preserves_the_layout(shelf, order, row, marks.all, places, target)
+      spec places += [marks.all[index]]
       target = index + 1
       continue
     }
 
+    spec old_marks = marks.all
     from = marks.get(index)
     marks.shift_from(index + 1, -1)
     to = marks.get(target)
     marks.shift_from(target, 1)
     if from != to { steps.push(:move(shelf[index], from, to)) }
+
+    proof moving_preserves_the_layout(
+      shelf, order, row, old_marks, marks.all, places, target, from, to,
+    )
+    spec row = moved(row, from, to)
+    spec places = places_after_move(places, from, to)
   }
 
+  proof rising_indexes_are_in_place(places)
+  prove row == renumbered(order, shelf)
   steps
 }
 
 // Puts in each arrival, in sorted order. All that belongs ahead of it is there by then, so it goes
 // straight to its final position.
-pub fn put_ins(sorted: [Int], first_arrival: Size) -> List<Step> {
+fn put_ins(sorted: [Int], first_arrival: Size) -> List<Step> {
+  proved require sorted.all_distinct(item => item)
+  spec shelf = sorted.filter(item => item < first_arrival)
+
+  claim carried_out(shelf, result) == some(sorted)
+  claim are_economical(result)
+  claim every step in result { step.item() >= first_arrival }
+
   var steps = List<Step>()
   for to, item in sorted {
+    invariant carried_out(shelf, steps)
+      == some(sorted[..to] + sorted[to..].filter(x => x < first_arrival))
+    invariant are_economical(steps)
+    invariant every step in steps {
+      step.item() >= first_arrival and sorted[..to].has(step.item())
+    }
+
     if item >= first_arrival { steps.push(:put_in(item, to)) }
   }
 
   steps
+}
+
+// The shelf that the steps leave, or none if a step's item isn't where it says, or if one of its
+// positions doesn't exist.
+pub spec fn carried_out(shelf: [Int], steps: [Step]) -> List<Int>? {
+  decreases steps.size
+
+  step = steps.last() else return shelf
+  row = try carried_out(shelf, steps[..steps.size - 1])
+  match step {
+    :take_off(item, from) => without_item(row, item, from)
+    :move(item, from, to) => with_item(try without_item(row, item, from), item, to)
+    :put_in(item, to) => with_item(row, item, to)
+  }
+}
+
+pub spec fn without_item(row: [Int], item: Int, from: Int) -> List<Int>? {
+  if row.get(from) == item { row[..from] + row[from + 1..] } else { none }
+}
+
+pub spec fn with_item(row: [Int], item: Int, to: Int) -> List<Int>? {
+  if 0 <= to <= row.size { row[..to] + [item] + row[to..] } else { none }
+}
+
+// No item has two steps, and no move puts an item back where it was.
+pub spec fn are_economical(steps: [Step]) -> Bool {
+  steps.all_distinct(step => step.item()) and every step in steps {
+    if step is :move(_, from, to) { from != to }
+  }
+}
+
+pub spec fn is_rising(numbers: [Int]) -> Bool {
+  every j in 0..numbers.size {
+    every i in 0..j { numbers[i] < numbers[j] }
+  }
+}
+
+pub spec fn renumbered(indexes: [Int], numbers: [Int]) -> List<Int> {
+  indexes.map(index => numbers.get(index) else 0)
 }

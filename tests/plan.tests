@@ -114,6 +114,7 @@ test "the leavers go first, then the strays move, and then the arrivals go in" {
   expect work.kept == [1, 3, 5, 6]
   expect work.steps
     == [:take_off(0, 0), :take_off(4, 3), :move(2, 1, 4), :put_in(8, 0), :put_in(7, 3)]
+  expect work.steps.map(step => step.item()) == [0, 4, 2, 8, 7]
   expect work.sorted == [8, 1, 3, 7, 5, 6, 2]
 }
 

@@ -1,0 +1,226 @@
+// Why the search's answer for the remaining items is also right in their original numbers. Those
+// rise with the indexes that the search uses, so chains of the one match chains of the other.
+
+part of chains
+
+// The task has the weights and the required items of the shelf without its leavers.
+spec fn is_task_for(
+  task: search.Task,
+  remaining: [Int],
+  item_count: Int,
+  weights: [Int]?,
+  required: [Int],
+  leavers: [Int],
+) -> Bool {
+  task.is_valid()
+    and task.ranks.size == remaining.size
+    and is_rising(remaining)
+    and (every number in remaining { 0 <= number < item_count and not leavers.has(number) })
+    and (every number in 0..item_count { leavers.has(number) or remaining.has(number) })
+    and has_all(remaining, required)
+    and (weights is none) == (task.weights is none)
+    and every at, number in remaining {
+      task.is_required[at] == required.has(number)
+        and weight_at(task.weights, at) == weight_at(weights, number)
+    }
+}
+
+spec fn has_ranks_for<T: Exact>(
+  task: search.Task,
+  remaining: [Int],
+  items: [T],
+  before: fn(T, T) -> Bool,
+) -> Bool {
+  task.ranks.size == remaining.size
+    and (every number in remaining { 0 <= number < items.size })
+    and every i, a in remaining {
+      every j, b in remaining {
+        (task.ranks[i] < task.ranks[j]) == before(items[a], items[b])
+      }
+    }
+}
+
+proof fn renumbered_chain_is_allowed<T: Exact>(
+  task: search.Task,
+  remaining: [Int],
+  items: [T],
+  before: fn(T, T) -> Bool,
+  weights: [Int]?,
+  required: [Int],
+  leavers: [Int],
+  picks: [Int],
+) {
+  require is_task_for(task, remaining, items.size, weights, required, leavers), task.allows(picks)
+  claim has_all(renumbered(picks, remaining), required)
+    and has_none(renumbered(picks, remaining), leavers)
+  claim total(weights, renumbered(picks, remaining)) == task.total(picks)
+  claim if has_ranks_for(task, remaining, items, before) {
+    is_in_order(items, before, task.strict, renumbered(picks, remaining))
+  }
+
+  totals_agree(task, remaining, weights, picks)
+}
+
+proof fn totals_agree(task: search.Task, remaining: [Int], weights: [Int]?, picks: [Int]) {
+  require every pick in picks { 0 <= pick < remaining.size }
+  require every at, number in remaining {
+    weight_at(task.weights, at) == weight_at(weights, number)
+  }
+
+  claim total(weights, renumbered(picks, remaining)) == task.total(picks)
+
+  if picks.size > 0 {
+    rest = picks[..picks.size - 1]
+    totals_agree(task, remaining, weights, rest)
+    prove renumbered(picks, remaining)
+      == renumbered(rest, remaining) + [remaining[picks[picks.size - 1]]]
+  }
+}
+
+spec fn indexes_in(remaining: [Int], numbers: [Int]) -> List<Int> {
+  numbers.map(number => remaining.find(number) else 0)
+}
+
+proof fn every_chain_is_renumbered<T: Exact>(
+  task: search.Task,
+  remaining: [Int],
+  items: [T],
+  before: fn(T, T) -> Bool,
+  weights: [Int]?,
+  required: [Int],
+  leavers: [Int],
+  other: [Int],
+) {
+  require is_task_for(task, remaining, items.size, weights, required, leavers),
+    has_ranks_for(task, remaining, items, before)
+  require is_in_order(items, before, task.strict, other),
+    has_all(other, required),
+    has_none(other, leavers)
+  claim task.allows(indexes_in(remaining, other))
+  claim renumbered(indexes_in(remaining, other), remaining) == other
+
+  picks = indexes_in(remaining, other)
+  prove picks.size == other.size
+    and every at, pick in picks { 0 <= pick < remaining.size and remaining[pick] == other[at] }
+  prove is_chain(task.ranks, task.strict, picks)
+}
+
+proof fn renumbering_keeps_ties(remaining: [Int], picks: [Int], other: [Int]) {
+  require is_rising(remaining), ends_no_later(picks, other)
+  require every pick in picks { 0 <= pick < remaining.size }
+  require every pick in other { 0 <= pick < remaining.size }
+  claim ends_no_later(renumbered(picks, remaining), renumbered(other, remaining))
+
+  if picks.size > 0 and other.size > 0 and picks[picks.size - 1] == other[other.size - 1] {
+    renumbering_keeps_ties(remaining, picks[..picks.size - 1], other[..other.size - 1])
+    prove renumbered(picks, remaining)[..picks.size - 1]
+      == renumbered(picks[..picks.size - 1], remaining)
+    prove renumbered(other, remaining)[..other.size - 1]
+      == renumbered(other[..other.size - 1], remaining)
+  }
+}
+
+proof fn renumbered_chain_is_best<T: Exact>(
+  task: search.Task,
+  remaining: [Int],
+  items: [T],
+  before: fn(T, T) -> Bool,
+  weights: [Int]?,
+  required: [Int],
+  leavers: [Int],
+  kept: [Int],
+) {
+  require is_task_for(task, remaining, items.size, weights, required, leavers),
+    has_ranks_for(task, remaining, items, before)
+  require task.allows(kept)
+  require every picks: List<Int> {
+    if task.allows(picks) { task.is_no_better(picks, task.total(kept), kept.size) }
+  }
+
+  require every picks: List<Int> {
+    if task.allows(picks) and task.total(picks) == task.total(kept) and picks.size == kept.size {
+      ends_no_later(kept, picks)
+    }
+  }
+
+  claim every other: List<Int> {
+    if is_in_order(items, before, task.strict, other)
+        and has_all(other, required)
+        and has_none(other, leavers) {
+      is_as_good(weights, renumbered(kept, remaining), other)
+    }
+  } by {
+    picks = indexes_in(remaining, other)
+    every_chain_is_renumbered(task, remaining, items, before, weights, required, leavers, other)
+    totals_agree(task, remaining, weights, picks)
+    totals_agree(task, remaining, weights, kept)
+    prove task.is_no_better(picks, task.total(kept), kept.size)
+    if task.total(picks) == task.total(kept) and picks.size == kept.size {
+      renumbering_keeps_ties(remaining, kept, picks)
+    }
+  }
+}
+
+proof fn renumbered_conflict_is_first<T: Exact>(
+  task: search.Task,
+  remaining: [Int],
+  items: [T],
+  before: fn(T, T) -> Bool,
+  weights: [Int]?,
+  required: [Int],
+  leavers: [Int],
+  first: Int,
+  second: Int,
+) {
+  require is_task_for(task, remaining, items.size, weights, required, leavers),
+    has_ranks_for(task, remaining, items, before)
+  require task.is_first_conflict(first, second)
+  claim every later in required {
+    every earlier in required {
+      if earlier < later < remaining[second] {
+        may_follow(items[earlier], items[later], before, task.strict)
+      }
+    }
+  } by {
+    (i, j) = (remaining.find(earlier) else 0, remaining.find(later) else 0)
+    prove remaining[i] == earlier and remaining[j] == later and i < j < second
+    prove not task.conflicts(i, j)
+  }
+}
+
+proof fn numbers_are_those_present(numbers: [Int], count: Int, leavers: [Int], arrival_count: Int) {
+  require count >= 0, arrival_count >= 0, every leaver in leavers { leaver < count }
+  require numbers == remaining_numbers(count, leavers) + range_list(count, count + arrival_count)
+  claim is_rising(numbers)
+  claim every item: Int {
+    numbers.has(item) == (0 <= item < count + arrival_count and not leavers.has(item))
+  }
+
+  prove every item in count..count + arrival_count {
+    numbers[remaining_numbers(count, leavers).size + item - count] == item
+  }
+}
+
+proof fn renumbered_order_has_each_item(order: [Int], numbers: [Int]) {
+  require lists_each_index(order, numbers.size), is_rising(numbers)
+  claim renumbered(order, numbers).all_distinct(item => item)
+  claim every item: Int { renumbered(order, numbers).has(item) == numbers.has(item) }
+}
+
+proof fn renumbered_order_is_sorted<T: Exact>(
+  ranked: Ranking,
+  numbers: [Int],
+  compared: [T],
+  all: [T],
+  before: fn(T, T) -> Bool,
+) {
+  require lists_each_index(ranked.order, numbers.size),
+    is_by_rank(ranked.order, ranked.ranks),
+    is_rising(numbers)
+  require compared.size == numbers.size, are_ranks_of(ranked.ranks, compared, before)
+  require every at, number in numbers {
+    0 <= number < all.size and identical(compared[at], all[number])
+  }
+
+  claim is_stably_sorted(all, before, renumbered(ranked.order, numbers))
+}
