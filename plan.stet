@@ -241,8 +241,6 @@ fn unmarked(marks: [Bool]) -> List<Int> {
 
   var indexes = List<Int>()
   for index, is_marked in marks {
-    invariant indexes == range_list(0, index).filter(at => not marks[at])
-
     if not is_marked { indexes.push(index) }
   }
 

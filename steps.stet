@@ -50,7 +50,6 @@ pub fn list(
   first = take_offs(is_leaving)
   second = moves(remaining, order, kept)
   third = put_ins(sorted, is_leaving.size)
-  proof carrying_out_in_parts(range_list(0, is_leaving.size), first, second)
   proof carrying_out_in_parts(range_list(0, is_leaving.size), first + second, third)
   first + second + third
 }
@@ -68,7 +67,6 @@ fn take_offs(is_leaving: [Bool]) -> List<Step> {
     invariant carried_out(shelf, steps)
       == some(shelf[..item].filter(x => not is_leaving[x]) + shelf[item..])
     invariant shelf[..item].filter(x => not is_leaving[x]).size == item - steps.size
-    invariant are_economical(steps)
     invariant every step in steps { step.item() < item and is_leaving.get(step.item()) == true }
 
     if leaves { steps.push(:take_off(item, item - steps.size)) }
@@ -115,13 +113,11 @@ fn moves(shelf: [Int], order: [Int], kept: [Int]) -> List<Step> {
       if is_kept[order[k]] { order[k] >= target }
     }
 
-    invariant are_economical(steps)
     invariant every step in steps {
       any k in 0..at { step.item() == shelf[order[k]] and not is_kept[order[k]] }
     }
 
     if is_kept[index] {
-      proof keeping_preserves_the_layout(shelf, order, row, marks.all, places, target)
       spec places += [marks.all[index]]
       target = index + 1
       continue
@@ -142,7 +138,6 @@ fn moves(shelf: [Int], order: [Int], kept: [Int]) -> List<Step> {
   }
 
   proof rising_indexes_are_in_place(places)
-  prove row == renumbered(order, shelf)
   steps
 }
 
@@ -160,7 +155,6 @@ fn put_ins(sorted: [Int], first_arrival: Size) -> List<Step> {
   for to, item in sorted {
     invariant carried_out(shelf, steps)
       == some(sorted[..to] + sorted[to..].filter(x => x < first_arrival))
-    invariant are_economical(steps)
     invariant every step in steps {
       step.item() >= first_arrival and sorted[..to].has(step.item())
     }

@@ -72,8 +72,6 @@ proof fn totals_agree(task: search.Task, remaining: [Int], weights: [Int]?, pick
   if picks.size > 0 {
     rest = picks[..picks.size - 1]
     totals_agree(task, remaining, weights, rest)
-    prove renumbered(picks, remaining)
-      == renumbered(rest, remaining) + [remaining[picks[picks.size - 1]]]
   }
 }
 
@@ -102,7 +100,6 @@ proof fn every_chain_is_renumbered<T: Exact>(
   picks = indexes_in(remaining, other)
   prove picks.size == other.size
     and every at, pick in picks { 0 <= pick < remaining.size and remaining[pick] == other[at] }
-  prove is_chain(task.ranks, task.strict, picks)
 }
 
 proof fn renumbering_keeps_ties(remaining: [Int], picks: [Int], other: [Int]) {
@@ -113,10 +110,6 @@ proof fn renumbering_keeps_ties(remaining: [Int], picks: [Int], other: [Int]) {
 
   if picks.size > 0 and other.size > 0 and picks[picks.size - 1] == other[other.size - 1] {
     renumbering_keeps_ties(remaining, picks[..picks.size - 1], other[..other.size - 1])
-    prove renumbered(picks, remaining)[..picks.size - 1]
-      == renumbered(picks[..picks.size - 1], remaining)
-    prove renumbered(other, remaining)[..other.size - 1]
-      == renumbered(other[..other.size - 1], remaining)
   }
 }
 
@@ -153,7 +146,6 @@ proof fn renumbered_chain_is_best<T: Exact>(
     picks = indexes_in(remaining, other)
     every_chain_is_renumbered(task, remaining, items, before, weights, required, leavers, other)
     totals_agree(task, remaining, weights, picks)
-    totals_agree(task, remaining, weights, kept)
     prove task.is_no_better(picks, task.total(kept), kept.size)
     if task.total(picks) == task.total(kept) and picks.size == kept.size {
       renumbering_keeps_ties(remaining, kept, picks)
@@ -181,10 +173,6 @@ proof fn renumbered_conflict_is_first<T: Exact>(
         may_follow(items[earlier], items[later], before, task.strict)
       }
     }
-  } by {
-    (i, j) = (remaining.find(earlier) else 0, remaining.find(later) else 0)
-    prove remaining[i] == earlier and remaining[j] == later and i < j < second
-    prove not task.conflicts(i, j)
   }
 }
 

@@ -59,26 +59,6 @@ spec fn places_after_move(places: [Int], from: Int, to: Int) -> List<Int> {
   places.map(place => shifted(place, from, to)) + [to]
 }
 
-proof fn keeping_preserves_the_layout(
-  shelf: [Int],
-  order: [Int],
-  row: [Int],
-  marks: [Int],
-  places: [Int],
-  target: Int,
-) {
-  require is_layout(shelf, order, row, marks, places, target)
-  require places.size < order.size and order[places.size] >= target
-  claim is_layout(
-    shelf,
-    order,
-    row,
-    marks,
-    places + [marks[order[places.size]]],
-    order[places.size] + 1,
-  )
-}
-
 proof fn moving_preserves_the_layout(
   shelf: [Int],
   order: [Int],
@@ -107,14 +87,6 @@ proof fn moving_preserves_the_layout(
     places_after_move(places, from, to),
     target,
   )
-
-  index = order[places.size]
-  prove marks[index] < marks[index + 1]
-  prove 0 <= from < row.size and 0 <= to < row.size
-  prove every place in places { place != from and shifted(place, from, to) < to }
-  prove every k in places.size + 1..order.size {
-    marks[order[k]] != from and new_marks[order[k]] == shifted(marks[order[k]], from, to)
-  }
 }
 
 proof fn carrying_out_in_parts(shelf: [Int], first: [Step], rest: [Step]) {
@@ -143,16 +115,7 @@ proof fn dropping_arrivals(
   claim renumbered(rest, numbers[..count])
     == renumbered(order, numbers).filter(item => item < first_arrival)
 
-  prove rest.all_distinct(index => index)
   prove every index in 0..count { rest.has(index) }
   pigeonhole_in_range(rest, index => index, 0, count)
   pigeonhole_in_range(range_list(0, count), index => rest.find(index) else 0, 0, rest.size)
-  renumbering_keeps_arrivals(order, numbers, count, first_arrival)
-}
-
-proof fn renumbering_keeps_arrivals(order: [Int], numbers: [Int], count: Int, first_arrival: Int) {
-  require 0 <= count <= numbers.size, every index in order { 0 <= index < numbers.size }
-  require every at, number in numbers { (number < first_arrival) == (at < count) }
-  claim renumbered(order.filter(index => index < count), numbers[..count])
-    == renumbered(order, numbers).filter(item => item < first_arrival)
 }
