@@ -65,7 +65,7 @@ put in 25 at 3
 demo/main.stet is a longer example, which also handles a conflict. Build and run it with `stet build demo/main.stet -o tmp/demo && tmp/demo`.
 
 ## The calls
-Items can be of any type, and are always named by their index in your list.
+Items can be of any type, and are always named by their index in your list, which for an arrival carries on from the end of the shelf.
 
 `best(items, before, weights: none, required: [], strict: false)` returns a `Chain`:
 
@@ -138,7 +138,7 @@ Whatever the comparison answers:
 - If you carry out a plan's steps in order, each item is where its step says, and you end with `sorted`. That has every arrival and every shelf item but the leavers, once each.
 - No step touches a kept or required item, no item has two steps, and no move puts an item back where it was.
 - `plan` reports a wrong number of weights, a required index, a leaver's index or a required leaver whenever that's the first thing wrong, and never otherwise. It names the first leaver given that isn't on the shelf, or the lowest that's required.
-- For `best` and `piles`, `sorted` and the piles have every item exactly once.
+- `best` lists every item exactly once in `sorted`, and `piles` does in its piles.
 - All three calls end without a panic or an overflow, unless memory runs out.
 
 A list with a NaN, or any other item that ties with everything, is refused if some item differs from its neighbor or from the first item. For a plan, that list is the remaining items followed by the arrivals.
