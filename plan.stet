@@ -9,10 +9,10 @@ pub data Plan {
   kept: List<Int>,
   // Their total weight, or their number if no weights were given.
   weight: i128,
-  // The final order, which has everything but the leavers. Equal items are in the order of their
-  // numbers.
+  // The final order, which has everything that isn't taken off. Equal items are in the order of
+  // their numbers.
   sorted: List<Int>,
-  // The leavers from left to right, then the moves and then the arrivals, both in sorted order.
+  // The take-offs from left to right, then the moves and then the arrivals, both in sorted order.
   steps: List<Step>,
 }
 
@@ -30,13 +30,15 @@ RequiredLeaver is Shown {
   fn text(self) -> Text { "item {@index} is both required and leaving" }
 }
 
-// Returns the steps that sort a shelf, and don't touch the items that `best` would keep if the
-// leavers weren't there. It takes O(n log n) time.
+// Returns the steps that sort a shelf, and don't touch the items that `best` would keep of those
+// that remain on it. It takes O(n log n) time.
 //
 // - `leavers` has the indexes of the items that must go, in any order. They're never compared.
 // - `arrivals` has new items, which are numbered from `items.size` up. They don't affect what's
 //   kept.
-// - The other arguments are as they are for `best`, so the leavers have weights too.
+// - `lowest` and `highest` are the ends of the shelf's range. A shelf item that sorts before the
+//   one or after the other is taken off too, unless it's required.
+// - The other arguments are as they are for `best`, so the items taken off have weights too.
 pub fn plan<T>(
   items: [T],
   before: fn(T, T) -> Bool,
@@ -45,24 +47,27 @@ pub fn plan<T>(
   strict: Bool = false,
   leavers: [Int] = [],
   arrivals: [T] = [],
+  lowest: read T? = none,
+  highest: read T? = none,
 ) -> Plan
     fails Conflict | NoSuchItem | NoSuchLeaver | RequiredLeaver | WrongWeightCount | BadComparison {
   spec all = items + arrivals
-  spec compared = picked(items, remaining_numbers(items.size, leavers)) + arrivals
+  spec going = leavers + shut_out(items, before, required, lowest, highest)
+  spec compared = picked(items, remaining_numbers(items.size, going)) + arrivals
   spec is_valid_order = is_strict_weak_order(compared, before)
   spec are_arguments_valid = (weights is none or weights?.size == items.size)
     and (every index in required { 0 <= index < items.size and not leavers.has(index) })
     and every index in leavers { 0 <= index < items.size }
 
   // Each item is where its step says, and the steps end with the final order. That has the arrivals
-  // and all but the leavers, once each, even if the comparison is nonsense.
+  // and all that isn't going, once each, even if the comparison is nonsense.
   claim if succeeds {
     carried_out(range_list(0, items.size), result.steps) == some(result.sorted)
   }
 
   claim if succeeds {
     result.sorted.all_distinct(item => item) and every item: Int {
-      result.sorted.has(item) == (0 <= item < all.size and not leavers.has(item))
+      result.sorted.has(item) == (0 <= item < all.size and not going.has(item))
     }
   }
 
@@ -77,19 +82,19 @@ pub fn plan<T>(
     every step in result.steps { not result.kept.has(step.item()) }
   }
 
-  // The kept items are in order, and none of them is a leaver or an arrival.
+  // The kept items are in order, and none of them is going or arriving.
   claim if is_valid_order and succeeds {
-    is_in_order(items, before, strict, result.kept) and has_none(result.kept, leavers)
+    is_in_order(items, before, strict, result.kept) and has_none(result.kept, going)
   }
 
   claim if succeeds { result.weight == total(weights, result.kept) }
 
-  // Leavers aside, no other chain is heavier, or as heavy and longer, or ties and ends sooner.
+  // No other chain of what remains is heavier, or as heavy and longer, or ties and ends sooner.
   claim if is_valid_order and succeeds {
     every other: List<Int> {
       if is_in_order(items, before, strict, other)
           and has_all(other, required)
-          and has_none(other, leavers) {
+          and has_none(other, going) {
         is_as_good(weights, result.kept, other)
       }
     }
@@ -138,19 +143,20 @@ pub fn plan<T>(
   claim if are_arguments_valid and has_exposed_nan(compared, before) { fails BadComparison }
   claim if fails BadComparison { first, second } {
     first != second
-      and every item in [first, second] { 0 <= item < all.size and not leavers.has(item) }
+      and every item in [first, second] { 0 <= item < all.size and not going.has(item) }
   }
 
   check_weight_count(weights, items.size)
   is_required = mark(required, items.size)
-  is_leaving = mark_leavers(leavers, is_required)
+  var is_leaving = mark_leavers(leavers, is_required)
+  mark_outsiders(edit is_leaving, items, before, is_required, lowest, highest)
 
   // The other modules only see the remaining items followed by the arrivals, so their indexes have
   // to be looked up in `numbers`.
   remaining = unmarked(is_leaving)
   numbers = remaining + List.filled_by(arrivals.size, index => items.size + index)
-  prove remaining == remaining_numbers(items.size, leavers)
-  proof numbers_are_those_present(numbers, items.size, leavers, arrivals.size)
+  prove remaining == remaining_numbers(items.size, going)
+  proof numbers_are_those_present(numbers, items.size, going, arrivals.size)
   prove every at, number in numbers {
     0 <= number < all.size and identical(compared[at], all[number])
   }
@@ -167,12 +173,12 @@ pub fn plan<T>(
     strict,
   }
 
-  prove is_task_for(task, remaining, items.size, weights, required, leavers)
+  prove is_task_for(task, remaining, items.size, weights, required, going)
   prove if is_valid_order { has_ranks_for(task, remaining, items, before) }
   search.Found { kept, weight } = search.best_chain(task) catch Conflict { first, second } {
     proof if is_valid_order {
       renumbered_conflict_is_first(
-        task, remaining, items, before, weights, required, leavers, first, second,
+        task, remaining, items, before, weights, required, going, first, second,
       )
     }
 
@@ -180,12 +186,10 @@ pub fn plan<T>(
   }
 
   kept_numbers = renumber(kept, remaining)
-  proof renumbered_chain_is_allowed(
-    task, remaining, items, before, weights, required, leavers, kept,
-  )
+  proof renumbered_chain_is_allowed(task, remaining, items, before, weights, required, going, kept)
   prove has_all(kept_numbers, required)
   proof if is_valid_order {
-    renumbered_chain_is_best(task, remaining, items, before, weights, required, leavers, kept)
+    renumbered_chain_is_best(task, remaining, items, before, weights, required, going, kept)
   }
 
   sorted = renumber(ranked.order, numbers)
@@ -233,6 +237,25 @@ fn mark_leavers(leavers: [Int], is_required: [Bool]) -> List<Bool>
   }
 
   is_leaving
+}
+
+// Marks the items outside the range as leaving too, apart from those that are required.
+fn mark_outsiders<T>(
+  edit is_leaving: [Bool],
+  items: [T],
+  before: fn(T, T) -> Bool,
+  is_required: [Bool],
+  lowest: read T?,
+  highest: read T?,
+) {
+  require is_leaving.size == items.size and is_required.size == items.size
+
+  for index, item in items {
+    // A leaver mustn't be compared, since its label may be unreadable.
+    if is_leaving[index] or is_required[index] { continue }
+    is_leaving[index] =
+      (lowest is some(low) and before(item, low)) or (highest is some(high) and before(high, item))
+  }
 }
 
 fn unmarked(marks: [Bool]) -> List<Int> {
@@ -323,6 +346,28 @@ fn renumber_conflict(first: Int, second: Int, numbers: [Int]) -> Conflict {
   proved require 0 <= first < second < numbers.size
 
   Conflict { first: numbers[first], second: numbers[second] }
+}
+
+pub spec fn is_outside<T: Exact>(
+  item: T,
+  before: fn(T, T) -> Bool,
+  lowest: T?,
+  highest: T?,
+) -> Bool {
+  if lowest is some(label) and before(item, label) { return true }
+  highest is some(label) and before(label, item)
+}
+
+// The shelf items that are outside the range, and aren't required.
+pub spec fn shut_out<T: Exact>(
+  items: [T],
+  before: fn(T, T) -> Bool,
+  required: [Int],
+  lowest: T?,
+  highest: T?,
+) -> List<Int> {
+  range_list(0, items.size)
+    .filter(index => is_outside(items[index], before, lowest, highest) and not required.has(index))
 }
 
 pub spec fn remaining_numbers(item_count: Int, leavers: [Int]) -> List<Int> {

@@ -22,11 +22,23 @@ pub fn plan(
   strict: Bool,
   leavers: [Int],
   arrivals: [Int],
+  lowest: Int?,
+  highest: Int?,
 ) -> Plan {
   claim never panics
   claim terminates
 
-  chains.plan(items, (a, b) => table.has((a, b)), weights, required, strict, leavers, arrivals)
+  chains.plan(
+    items,
+    (a, b) => table.has((a, b)),
+    weights,
+    required,
+    strict,
+    leavers,
+    arrivals,
+    lowest,
+    highest,
+  )
 }
 
 pub fn piles(items: [Int], table: Table, strict: Bool) -> List<List<Int>> {

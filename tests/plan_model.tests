@@ -10,7 +10,13 @@ data Job {
   strict: Bool,
   leavers: List<Int>,
   arrivals: List<Int>,
+  lowest: Int? = none,
+  highest: Int? = none,
 }
+
+// The numbers that stand for the range's labels.
+const lowest_number = -1
+const highest_number = -2
 
 fn numbers(size: Size) -> List<Int> { List.filled_by(size, i => i) }
 
@@ -26,20 +32,30 @@ fn Job.plan(self) -> Plan {
     @strict,
     @leavers,
     @arriving(),
+    @lowest.map(_ => lowest_number),
+    @highest.map(_ => highest_number),
   )
 }
 
 fn Job.label(self, item: Int) -> Int {
   if @leavers.has(item) { panic("a leaver's label was read") }
+  if item == lowest_number { return @lowest else panic("there's no lowest label") }
+  if item == highest_number { return @highest else panic("there's no highest label") }
   if item < @shelf.size { @shelf[item] } else { @arrivals[item - @shelf.size] }
 }
 
 fn Job.arriving(self) -> List<Int> { numbers(@arrivals.size).map(at => @shelf.size + at) }
 
+fn Job.is_going(self, item: Int) -> Bool {
+  if @leavers.has(item) { return true }
+  is_inside = (@lowest else Int.min_value()) <= @label(item) <= (@highest else Int.max_value())
+  not is_inside and not @required.has(item)
+}
+
 fn Job.plan_by_hand(self) -> Plan {
   var shelf = numbers(@shelf.size), steps = List<Step>()
   for item in 0..@shelf.size {
-    if not @leavers.has(item) { continue }
+    if not @is_going(item) { continue }
     from = place_of(shelf, item)
     shelf.remove(from)
     steps.push(:take_off(item, from))
@@ -111,8 +127,7 @@ fn Job.check(self) {
 }
 
 // The spread runs from shelves that are all ties to shelves that have few.
-test "it gives the steps that the model does" (seed: u64, spread: u8, strict: Bool) {
-  var rng = random.new(seed)
+fn random_job(edit rng: random.Rng, spread: u8, strict: Bool) -> Job {
   size = rng.below(60)
   shelf = List.filled_by(size, _ => rng.below(Int(spread) + 1))
   weights = if rng.below(2) == 0 { none } else { some(shelf.map(_ => rng.below(7) - 2)) }
@@ -120,7 +135,21 @@ test "it gives the steps that the model does" (seed: u64, spread: u8, strict: Bo
   picks = List.filled_by(rng.below(size + 1), _ => rng.below(size))
   leavers = picks.filter(item => not required.has(item))
   arrivals = List.filled_by(rng.below(20), _ => rng.below(Int(spread) + 1))
-  Job { shelf, weights, required, strict, leavers, arrivals }.check()
+  Job { shelf, weights, required, strict, leavers, arrivals }
+}
+
+test "it gives the steps that the model does" (seed: u64, spread: u8, strict: Bool) {
+  var rng = random.new(seed)
+  random_job(edit rng, spread, strict).check()
+}
+
+test "it does so with either label, or both" (seed: u64, spread: u8, strict: Bool) {
+  var rng = random.new(seed)
+  job = random_job(edit rng, spread, strict)
+  ends = List.filled_by(2, _ => rng.below(Int(spread) + 1)).sorted()
+  Job { ..job, lowest: ends[0] }.check()
+  Job { ..job, highest: ends[1] }.check()
+  Job { ..job, lowest: ends[0], highest: ends[1] }.check()
 }
 
 test "it does so on every shelf of four, whichever items leave" {
