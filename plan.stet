@@ -30,6 +30,15 @@ RequiredLeaver is Shown {
   fn text(self) -> Text { "item {@index} is both required and leaving" }
 }
 
+// The highest label sorts before the lowest, which would empty the shelf.
+pub data SwappedRange {}
+
+SwappedRange is Shown {
+  fn text(self) -> Text {
+    "the highest label sorts before the lowest (are they swapped?)"
+  }
+}
+
 // Returns the steps that sort a shelf, and don't touch the items that `best` would keep of those
 // that remain on it. It takes O(n log n) time.
 //
@@ -50,14 +59,16 @@ pub fn plan<T>(
   lowest: read T? = none,
   highest: read T? = none,
 ) -> Plan
-    fails Conflict | NoSuchItem | NoSuchLeaver | RequiredLeaver | WrongWeightCount | BadComparison {
+    fails Conflict | NoSuchItem | NoSuchLeaver | RequiredLeaver | WrongWeightCount | BadComparison | SwappedRange {
   spec all = items + arrivals
   spec going = leavers + shut_out(items, before, required, lowest, highest)
   spec compared = picked(items, remaining_numbers(items.size, going)) + arrivals
   spec is_valid_order = is_strict_weak_order(compared, before)
-  spec are_arguments_valid = (weights is none or weights?.size == items.size)
+  spec is_swapped = lowest is some(low) and highest is some(high) and before(high, low)
+  spec are_lists_valid = (weights is none or weights?.size == items.size)
     and (every index in required { 0 <= index < items.size and not leavers.has(index) })
     and every index in leavers { 0 <= index < items.size }
+  spec are_arguments_valid = are_lists_valid and not is_swapped
 
   // Each item is where its step says, and the steps end with the final order. That has the arrivals
   // and all that isn't going, once each, even if the comparison is nonsense.
@@ -125,6 +136,7 @@ pub fn plan<T>(
     == (not (fails WrongWeightCount)
       and not (fails NoSuchItem)
       and any index in leavers { not 0 <= index < items.size })
+  claim (fails SwappedRange) == (are_lists_valid and is_swapped)
   claim are_arguments_valid == (succeeds or (fails BadComparison) or (fails Conflict))
 
   claim if fails NoSuchItem { index } { required.has(index) and not 0 <= index < items.size }
@@ -149,6 +161,7 @@ pub fn plan<T>(
   check_weight_count(weights, items.size)
   is_required = mark(required, items.size)
   var is_leaving = mark_leavers(leavers, is_required)
+  if lowest is some(low) and highest is some(high) and before(high, low) { fail SwappedRange {} }
   mark_outsiders(edit is_leaving, items, before, is_required, lowest, highest)
 
   // The other modules only see the remaining items followed by the arrivals, so their indexes have

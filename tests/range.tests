@@ -1,6 +1,9 @@
 // The cases from the ticket that gave a shelf its range, and others worked out by hand.
 
-import chains { BadComparison, Conflict, RequiredLeaver, WrongWeightCount, plan }
+import chains {
+  BadComparison, Conflict, NoSuchItem, NoSuchLeaver, RequiredLeaver, SwappedRange, WrongWeightCount,
+  plan,
+}
 
 const nan = 0.0 / 0.0
 
@@ -68,6 +71,37 @@ test "every item can be outside" {
   work = plan([9, 5, 7, 3], less, lowest: 10, highest: 20)
   expect work.kept.is_empty() and work.sorted.is_empty()
   expect work.steps == [:take_off(0, 0), :take_off(1, 0), :take_off(2, 0), :take_off(3, 0)]
+}
+
+test "swapped labels are refused, even on an empty shelf" {
+  expect plan([9, 5, 7, 3], less, lowest: 8, highest: 2) fails SwappedRange {}
+  expect plan(List<Int>(), less, lowest: 8, highest: 2) fails SwappedRange {}
+  expect plan([9, 5, 7, 3], (a, b) => a > b, lowest: 2, highest: 8) fails SwappedRange {}
+  expect "{SwappedRange {}}" == "the highest label sorts before the lowest (are they swapped?)"
+}
+
+fn plan_swapped(weights: [Int]? = none, required: [Int] = [], leavers: [Int] = []) -> chains.Plan {
+  plan([9, 5, 7, 3], less, weights, required, leavers: leavers, lowest: 8, highest: 2)
+}
+
+test "the other wrong arguments are reported ahead of swapped labels" {
+  expect plan_swapped(weights: [1]) fails WrongWeightCount { items: 4, weights: 1 }
+  expect plan_swapped(required: [4]) fails NoSuchItem { index: 4 }
+  expect plan_swapped(leavers: [4]) fails NoSuchLeaver { index: 4 }
+  expect plan_swapped(required: [1], leavers: [1]) fails RequiredLeaver { index: 1 }
+}
+
+test "swapped labels are reported ahead of the comparison and a conflict" {
+  arrivals = [1.0, nan, 3.0]
+  expect plan([5.0], (a, b) => a < b, arrivals: arrivals) fails BadComparison { .. }
+  expect plan(
+    [5.0],
+    (a, b) => a < b,
+    arrivals: arrivals,
+    lowest: 8.0,
+    highest: 2.0,
+  ) fails SwappedRange {}
+  expect plan_swapped(required: [0, 1]) fails SwappedRange {}
 }
 
 test "a NaN label shuts nothing out" {
