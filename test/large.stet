@@ -131,6 +131,23 @@ fn try_moving_everything(size: Size) {
   }
 }
 
+// The labels fall from `size` to 1, and the middle half of them are in the range.
+fn try_range(size: Size) {
+  quarter = size / 4
+  shelf = List.filled_by(size, i => size - i)
+  start = Clock.monotonic()
+  work = chains.plan(shelf, less, lowest: quarter + 1, highest: size - quarter)
+  Console.print("half outside the range: plan took {Clock.monotonic() - start}")
+
+  (taken, moved) = (2 * quarter, size - 2 * quarter - 1)
+  check(work.kept == [quarter], "the first item inside is kept")
+  check(work.steps.count(step => step is :take_off(_, _)) == taken, "those outside are taken off")
+  check(work.steps.count(step => step is :move(_, _, _)) == moved, "the others move")
+  check(work.steps[taken] == :move(quarter + moved, moved, 0), "the last item inside moves first")
+  check(work.sorted == List.filled_by(moved + 1, i => quarter + moved - i), "those inside remain")
+  check(carry_out(size, work) == work.sorted, "the steps give the final order")
+}
+
 fn main() {
   size = match Env.args() {
     [count] => count.to_int() else panic("the argument has to be a number")
@@ -149,4 +166,5 @@ fn main() {
 
   try_list("random", List.filled_by(size, _ => rng.below(size)))
   try_moving_everything(size)
+  try_range(size)
 }
