@@ -84,6 +84,21 @@ pub fn plan<T>(
 
   claim if is_valid_order and succeeds { is_stably_sorted(all, before, result.sorted) }
 
+  // Nothing is taken off unless it was listed, or is beyond a label that was given.
+  claim if succeeds {
+    every step in result.steps {
+      if step is :take_off(item, _) {
+        0 <= item < items.size
+          and (leavers.has(item)
+            or (lowest is some(low) and before(items[item], low))
+            or (highest is some(high) and before(high, items[item])))
+      }
+    }
+  }
+
+  // With neither label, all that's claimed here is about the leavers alone.
+  claim if lowest is none and highest is none { going == leavers and not (fails SwappedRange) }
+
   // No item has two steps, no step does nothing, and none touches a kept or required item.
   claim if succeeds {
     are_economical(result.steps) and has_all(result.kept, required)
@@ -163,11 +178,15 @@ pub fn plan<T>(
   var is_leaving = mark_leavers(leavers, is_required)
   if lowest is some(low) and highest is some(high) and before(high, low) { fail SwappedRange {} }
   mark_outsiders(edit is_leaving, items, before, is_required, lowest, highest)
+  prove every index, leaves in is_leaving { leaves == going.has(index) }
+  prove every index in required { not going.has(index) }
 
   // The other modules only see the remaining items followed by the arrivals, so their indexes have
   // to be looked up in `numbers`.
   remaining = unmarked(is_leaving)
   numbers = remaining + List.filled_by(arrivals.size, index => items.size + index)
+  proof required_items_remain(is_leaving, remaining, required)
+  proof unmarked_are_remaining(is_leaving, going)
   prove remaining == remaining_numbers(items.size, going)
   proof numbers_are_those_present(numbers, items.size, going, arrivals.size)
   prove every at, number in numbers {
@@ -262,6 +281,17 @@ fn mark_outsiders<T>(
   highest: read T?,
 ) {
   require is_leaving.size == items.size and is_required.size == items.size
+
+  // This doesn't mention `before`, so it's known even of a comparison that has effects.
+  claim every index, stays in is_required {
+    if stays { is_leaving[index] == (old is_leaving)[index] }
+  }
+
+  claim every index, item in items {
+    is_leaving[index]
+      == ((old is_leaving)[index]
+        or (not is_required[index] and is_outside(item, before, lowest, highest)))
+  }
 
   for index, item in items {
     // A leaver mustn't be compared, since its label may be unreadable.
@@ -379,6 +409,13 @@ pub spec fn shut_out<T: Exact>(
   lowest: T?,
   highest: T?,
 ) -> List<Int> {
+  claim every index: Int {
+    result.has(index)
+      == (0 <= index < items.size
+        and is_outside(items[index], before, lowest, highest)
+        and not required.has(index))
+  }
+
   range_list(0, items.size)
     .filter(index => is_outside(items[index], before, lowest, highest) and not required.has(index))
 }

@@ -43,6 +43,10 @@ pub fn list(
     every index in kept { step.item() != numbers[index] }
   }
 
+  claim every step in result {
+    if step is :take_off(item, _) { is_leaving.get(item) == true }
+  }
+
   remaining = numbers[..remaining_count]
   prove every item in remaining { 0 <= item < is_leaving.size and not is_leaving[item] }
   order = ranked.order.filter(index => index < remaining_count)
@@ -89,6 +93,7 @@ fn moves(shelf: [Int], order: [Int], kept: [Int]) -> List<Step> {
 
   claim carried_out(shelf, result) == some(renumbered(order, shelf))
   claim are_economical(result)
+  claim every step in result { step is :move(_, _, _) }
   claim every step in result {
     any index in order { step.item() == shelf[index] and not kept.has(index) }
   }
@@ -149,7 +154,7 @@ fn put_ins(sorted: [Int], first_arrival: Size) -> List<Step> {
 
   claim carried_out(shelf, result) == some(sorted)
   claim are_economical(result)
-  claim every step in result { step.item() >= first_arrival }
+  claim every step in result { step is :put_in(item, _) and item >= first_arrival }
 
   var steps = List<Step>()
   for to, item in sorted {

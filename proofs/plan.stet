@@ -176,6 +176,21 @@ proof fn renumbered_conflict_is_first<T: Exact>(
   }
 }
 
+proof fn unmarked_are_remaining(is_leaving: [Bool], leavers: [Int]) {
+  require every index, leaves in is_leaving { leaves == leavers.has(index) }
+  claim range_list(0, is_leaving.size).filter(index => not is_leaving[index])
+    == remaining_numbers(is_leaving.size, leavers)
+}
+
+proof fn required_items_remain(is_leaving: [Bool], remaining: [Int], required: [Int]) {
+  require remaining == range_list(0, is_leaving.size).filter(index => not is_leaving[index])
+  require every index in required { 0 <= index < is_leaving.size and not is_leaving[index] }
+  claim has_all(remaining, required)
+
+  prove every index in required { range_list(0, is_leaving.size)[index] == index }
+  prove every index in required { range_list(0, is_leaving.size).has(index) }
+}
+
 proof fn numbers_are_those_present(numbers: [Int], count: Int, leavers: [Int], arrival_count: Int) {
   require count >= 0, arrival_count >= 0, every leaver in leavers { leaver < count }
   require numbers == remaining_numbers(count, leavers) + range_list(count, count + arrival_count)
