@@ -188,7 +188,6 @@ proof fn required_items_remain(is_leaving: [Bool], remaining: [Int], required: [
   claim has_all(remaining, required)
 
   prove every index in required { range_list(0, is_leaving.size)[index] == index }
-  prove every index in required { range_list(0, is_leaving.size).has(index) }
 }
 
 proof fn numbers_are_those_present(numbers: [Int], count: Int, leavers: [Int], arrival_count: Int) {
