@@ -62,6 +62,27 @@ put in 25 at 3
 [5, 10, 20, 25, 30, 35, 40]
 ```
 
+Give it the range on the shelf's sign, and it finds the items that belong elsewhere for you:
+
+```stet
+import local/chains
+
+fn main() {
+  shelf = [77, 10, 40, 20, 99, 30, 35]
+  plan = chains.plan(shelf, (a, b) => a < b, lowest: 10, highest: 50)
+  for step in plan.steps {
+    if step is :take_off(item, from) { Console.print("take off {shelf[item]} at {from}") }
+  }
+
+  Console.print("{plan.sorted.map(item => shelf[item])}")
+}
+```
+```text
+take off 77 at 0
+take off 99 at 3
+[10, 20, 30, 35, 40]
+```
+
 demo/main.stet is a longer example, which also handles a conflict. Build and run it with `stet build demo/main.stet -o tmp/demo && tmp/demo`.
 
 ## The calls
@@ -76,17 +97,17 @@ Items can be of any type, and are always named by their index in your list, whic
 | `strays` | Each other item's `index` and `gap`. Gap g is just before `kept[g]`, and gap `kept.size` is the end. Put them back in the order listed |
 | `sorted` | Every item, as they stand once that's done. Equal items are in the order that they were given |
 
-`plan(items, before, weights: none, required: [], strict: false, leavers: [], arrivals: [])` returns a `Plan`:
+`plan(items, before, weights: none, required: [], strict: false, leavers: [], arrivals: [], lowest: none, highest: none)` returns a `Plan`:
 
 | Field | What it has |
 |-|-|
-| `kept`, `weight` | What `best` gives for the shelf without its leavers. Arrivals don't affect them |
-| `sorted` | The final order: everything but the leavers, with equal items in the order of their numbers |
+| `kept`, `weight` | What `best` gives for the items that remain on the shelf. Arrivals don't affect them |
+| `sorted` | The final order: everything that isn't taken off, with equal items in the order of their numbers |
 | `steps` | The steps below, in that order. `step.item()` is the item of any of them |
 
 | Step | What to do |
 |-|-|
-| `:take_off(item, from)` | Take off each leaver, from left to right |
+| `:take_off(item, from)` | Take off each leaver and each item outside the range, from left to right |
 | `:move(item, from, to)` | Move each stray, in sorted order. It stands at `from`, and stands at `to` once it's put back: directly after the item ahead of it in `sorted`, not counting arrivals, or else at the front. A stray that's already there has no step |
 | `:put_in(item, to)` | Put in each arrival, in sorted order, so that it stands at `to` |
 
@@ -99,6 +120,7 @@ Positions count from 0, on the shelf as the earlier steps left it. Items keep th
 - `required` has the indexes of the items that must stay, in any order.
 - `leavers` has the indexes of the items that must go, in any order. They have weights like the others, but are never given to `before`.
 - `arrivals` has new items. On a shelf of n items, they're numbered n, n + 1 and so on. They have no weights, and can't be required.
+- `lowest` and `highest` are the labels at the ends of the shelf's range, and have the items' type. Give either, both or neither. A shelf item is *outside* if it sorts before `lowest`, or `highest` sorts before it, so one that equals a label is inside, strict or not. It's taken off as a leaver is, and still needs a weight. **A required item stays, even if it's outside.** Arrivals all go in, whatever their labels.
 - Equal items are in order. With `strict: true`, each item of a chain or a pile has to be above the last.
 
 | Failure | When |
@@ -107,12 +129,15 @@ Positions count from 0, on the shelf as the earlier steps left it. Items keep th
 | `NoSuchItem { index }` | A required index isn't in the list |
 | `NoSuchLeaver { index }` | A leaver's index isn't on the shelf. It names the first such that was given |
 | `RequiredLeaver { index }` | An item is both required and leaving. It names the lowest |
+| `SwappedRange {}` | `highest` sorts before `lowest` |
 | `BadComparison { first, second }` | The comparison contradicted itself, as `<=` does on equal items, and `<` on floats that include a NaN. This is the only failure of `piles` |
 | `Conflict { first, second }` | These two items are both required, but aren't in order |
 
 If several things are wrong, the first in that table is reported. `plan` checks the comparison on the remaining items followed by the arrivals.
 
-A NaN is refused, and partial orders aren't supported. But each item is only checked against a few others, since checking a whole comparison would take quadratic time. So two kinds of mistake can still get an answer that means nothing:
+The range's two labels aren't part of that check. So a NaN label shuts nothing out, and isn't reported. Nor is `<=` caught at a label: it takes off an item that equals one, and calls two equal labels swapped.
+
+A NaN item is refused, and partial orders aren't supported. But each item is only checked against a few others, since checking a whole comparison would take quadratic time. So two kinds of mistake can still get an answer that means nothing:
 - A list that starts with a NaN, and has a NaN between any two numbers that differ, such as `[NaN, 3, NaN, 1]`.
 - A comparison whose ties don't mean "equal", such as "fits inside" on boxes or `a + 5 < b`. It's usually refused, but not always.
 
@@ -130,20 +155,21 @@ Given a valid comparison:
 - Each item is on the first pile that it may follow. No pile is empty, and they're listed by their first items.
 
 And for a plan, given a comparison that's valid on the remaining items and the arrivals:
-- The kept items are in order and include the required ones, none is a leaver or an arrival, and `weight` is their total.
-- Leavers aside, no other such subsequence is heavier, or as heavy and longer. Ties go as they do for `best`, and so does a `Conflict`.
+- The kept items are in order and include the required ones, none is a leaver, an arrival or an unrequired item outside the range, and `weight` is their total.
+- Of the items that remain, no other such subsequence is heavier, or as heavy and longer. Ties go as they do for `best`, and so does a `Conflict`.
 - `sorted` is in order, with equal items in the order of their numbers, and the comparison is never refused.
 
 Whatever the comparison answers:
-- If you carry out a plan's steps in order, each item is where its step says, and you end with `sorted`. That has every arrival and every shelf item but the leavers, once each.
+- If you carry out a plan's steps in order, each item is where its step says, and you end with `sorted`. That has every arrival and every shelf item, once each, except for the leavers and the items outside the range that aren't required.
+- Nothing inside the range is taken off, unless it's a leaver. With neither label, only the leavers go, and there's no `SwappedRange`.
 - No step touches a kept or required item, no item has two steps, and no move puts an item back where it was.
-- `plan` reports a wrong number of weights, a required index, a leaver's index or a required leaver whenever that's the first thing wrong, and never otherwise. It names the first leaver given that isn't on the shelf, or the lowest that's required.
+- `plan` reports a wrong number of weights, a required index, a leaver's index, a required leaver or swapped labels whenever that's the first thing wrong, and never otherwise. It names the first leaver given that isn't on the shelf, or the lowest that's required.
 - `best` lists every item exactly once in `sorted`, and `piles` does in its piles.
 - All three calls end without a panic or an overflow, unless memory runs out.
 
 A list with a NaN, or any other item that ties with everything, is refused if some item differs from its neighbor or from the first item. For a plan, that list is the remaining items followed by the arrivals.
 
-A `BadComparison` names two items at which the comparison really goes wrong. Sorting by it puts `first` ahead of `second`, and yet it says that `second` belongs ahead, or it disagrees with its own answers about the neighbors from one to the other. In `[1, NaN, 3]`, each neighbor ties with the next, but 1 is below 3. No two items are like that under a valid comparison. For a plan, this is proved of the function that does its sorting, and `plan`'s own claim is that it names two different items, neither of them a leaver.
+A `BadComparison` names two items at which the comparison really goes wrong. Sorting by it puts `first` ahead of `second`, and yet it says that `second` belongs ahead, or it disagrees with its own answers about the neighbors from one to the other. In `[1, NaN, 3]`, each neighbor ties with the next, but 1 is below 3. No two items are like that under a valid comparison. For a plan, this is proved of the function that does its sorting, and `plan`'s own claim is that it names two different items, neither of them one that's to be taken off.
 
 Once the list is sorted, `best` searches or updates its tree at most 2n + 1 times, and each of those visits at most log₂ n + 1 nodes. Each look or update in the tree that gives a plan its positions also visits a logarithmic number of nodes. The rest of the O(n log n) is only tested.
 
@@ -151,13 +177,14 @@ The claims are in chains.stet and plan.stet, and those on the trees are in searc
 
 ## What's only tested
 - That a plan's steps come in the order given above, and that each stray goes directly after the item ahead of it. The tests compare them with a model that moves the items of a real list.
-- That a leaver is never given to the comparison, and that `plan` refuses just the comparisons that `best` does.
+- That a leaver is never given to the comparison, even against a label, and that `plan` refuses just the comparisons that `best` does.
 - That `<=` is refused on equal items, and that this is reported ahead of a conflict.
+- What a NaN label does, and `<=` at a label.
 - That "fits inside" and a comparison with a tolerance are refused, on one list each.
 - That a comparison which changes its answers loses no item.
 - The failures' messages.
 - That `best` and `piles` each run your comparison at most 3n(log₂ n + 1) times: as often as std's sort does, and at most five more times for each item. The tests count the calls on random lists, on patterns, and on lists made to defeat a quicksort. For `plan`, only the overall limit is tested, on the large lists. The prover can't count the calls that the sort makes.
-- That large lists are handled quickly. test/large.stet runs a million items in five patterns, and carries out every step of their plans.
+- That large lists are handled quickly. test/large.stet runs a million items in five patterns, and a million with half outside the range, and carries out every step of their plans.
 - That the examples above print what they say, and that `stet add` warns of no unproved guard or loop. test/importer.sh tries them in a new program.
 
 The tests also compare `best` and `piles` with models that try every subsequence and every split of a short list, and `piles` with one that deals a longer list by hand.

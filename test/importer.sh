@@ -21,7 +21,7 @@ stet add "$package" local/chains > added.txt 2>&1 || { cat added.txt; exit 1; }
 # There's no warning of a guard that could panic, or of a loop that may not end.
 if grep -E 'unproved|may not terminate' added.txt; then exit 1; fi
 
-for example in 1 2; do
+for example in 1 2 3; do
   readme_block stet $example > src/main.stet
   readme_block text $example > expected.txt
   test -s expected.txt
