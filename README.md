@@ -137,29 +137,34 @@ If several things are wrong, the first in that table is reported. `plan` checks 
 
 The range's two labels aren't part of that check. So a NaN label shuts nothing out, and isn't reported. Nor is `<=` caught at a label: it takes off an item that equals one, and calls two equal labels swapped.
 
-A NaN item is refused, and partial orders aren't supported. But each item is only checked against a few others, since checking a whole comparison would take quadratic time. So two kinds of mistake can still get an answer that means nothing:
+A NaN item is usually refused, and partial orders aren't supported. But each item is only checked against a few others, since checking a whole comparison would take quadratic time. So an invalid comparison can still get an answer that means nothing. These are known to slip through:
+- A NaN in a list where no two numbers differ, such as `[1, NaN]`.
 - A list that starts with a NaN, and has a NaN between any two numbers that differ, such as `[NaN, 3, NaN, 1]`.
+- NaNs in one part of a sort key, such as `[(1, 5), (2, NaN), (2, 3), (2, NaN), (2, 1)]`.
 - A comparison whose ties don't mean "equal", such as "fits inside" on boxes or `a + 5 < b`. It's usually refused, but not always.
+- A comparison that goes in a circle. One that compares two numbers by value, and any other two labels as text, puts "2" before "10", "10" before "1a", and "1a" before "2".
 
 Each call takes O(n log n) time and O(n) memory, where n counts the arrivals too. On a million Ints, `best` took about 0.1 s if they were nearly sorted and 0.4 s if they were random, and `piles` took under 0.2 s. `plan` takes about as long as `best`, and up to 0.2 s more if nearly everything moves.
 
 ## What's proved
-Given a valid comparison:
+All of this assumes that your comparison always gives the same answer for the same two items, has no effects, and doesn't panic or hang.
+
+For `best` and `piles`, given a valid comparison:
 - The kept items are in order and include the required ones, and `weight` is their total.
 - No other such subsequence is heavier, or as heavy and longer. With no weights, none leaves fewer strays.
 - Of those that tie, you get the one whose last item stands soonest, then its next-to-last, and so on.
 - Putting each stray in its gap gives `sorted`, which is in order, with equal items as they were given.
 - A `Conflict` names two required items that are out of order, and is only reported if no answer exists. It's the first such pair from the front that has no required item between its two.
-- A wrong number of weights is always reported, and after that a required index that isn't in the list. Neither is reported otherwise, and the comparison is never refused.
+- A wrong number of weights, or else a required index that isn't in the list, is reported just when that's so. The comparison is never refused.
 - Each pile is in order, and no split has fewer piles.
 - Each item is on the first pile that it may follow. No pile is empty, and they're listed by their first items.
 
 And for a plan, given a comparison that's valid on the remaining items and the arrivals:
-- The kept items are in order and include the required ones, none is a leaver, an arrival or an unrequired item outside the range, and `weight` is their total.
-- Of the items that remain, no other such subsequence is heavier, or as heavy and longer. Ties go as they do for `best`, and so does a `Conflict`.
+- The kept items are in order and include the required ones, and `weight` is their total. They're all shelf items that aren't taken off.
+- Of the items that remain, no other such subsequence is heavier, or as heavy and longer. Ties go as they do for `best`, and so does a `Conflict`. That doesn't always mean the fewest steps: a strict plan for `[3, 1, 1, 1]` keeps the 3, and moves every 1.
 - `sorted` is in order, with equal items in the order of their numbers, and the comparison is never refused.
 
-Whatever the comparison answers:
+Even if the comparison isn't valid:
 - If you carry out a plan's steps in order, each item is where its step says, and you end with `sorted`. That has every arrival and every shelf item, once each, except for the leavers and the items outside the range that aren't required.
 - Nothing inside the range is taken off, unless it's a leaver. With neither label, only the leavers go, and there's no `SwappedRange`.
 - No step touches a kept or required item, no item has two steps, and no move puts an item back where it was.
@@ -167,13 +172,14 @@ Whatever the comparison answers:
 - `best` lists every item exactly once in `sorted`, and `piles` does in its piles.
 - All three calls end without a panic or an overflow, unless memory runs out.
 
-A list with a NaN, or any other item that ties with everything, is refused if some item differs from its neighbor or from the first item. For a plan, that list is the remaining items followed by the arrivals.
+About refusing a comparison:
+- A list is refused if one item ties with all the others, as a NaN does among numbers, and some item differs from its neighbor or from the first. For a plan, that list is the remaining items followed by the arrivals. No other invalid comparison is proved to be refused, and that includes a NaN in just one part of a sort key.
+- A `BadComparison` from `best` or `piles` names two items at which the comparison really contradicts itself. In `[1, NaN, 3]` it names 1 and 3, since each ties with the NaN between them, and yet 1 is below 3.
+- A `BadComparison` from `plan` names two different items, and neither is one to be taken off. That the comparison goes wrong at those two is proved of the function that does `plan`'s sorting, but only tested of `plan` itself.
 
-A `BadComparison` names two items at which the comparison really goes wrong. Sorting by it puts `first` ahead of `second`, and yet it says that `second` belongs ahead, or it disagrees with its own answers about the neighbors from one to the other. In `[1, NaN, 3]`, each neighbor ties with the next, but 1 is below 3. No two items are like that under a valid comparison. For a plan, this is proved of the function that does its sorting, and `plan`'s own claim is that it names two different items, neither of them one that's to be taken off.
+About speed, only the work on two trees is proved. Once the list is sorted, `best` searches or updates its tree at most 2n + 1 times, and each of those visits at most log₂ n + 1 nodes. Each use of the tree that gives a plan its positions also visits a logarithmic number of nodes. The rest of the O(n log n) is only tested.
 
-Once the list is sorted, `best` searches or updates its tree at most 2n + 1 times, and each of those visits at most log₂ n + 1 nodes. Each look or update in the tree that gives a plan its positions also visits a logarithmic number of nodes. The rest of the O(n log n) is only tested.
-
-The claims are in chains.stet and plan.stet, and those on the trees are in search.stet, leaders.stet and positions.stet. They're checked for lists of Ints with any table of answers as the comparison (proved.stet), and the code does nothing with an item but compare it. They assume a comparison that has no effects, and that doesn't itself panic or hang.
+The claims are in chains.stet and plan.stet, and those on the trees are in search.stet, leaders.stet and positions.stet. They're proved for lists of Ints under every possible comparison (proved.stet). That stands for other types too, since the code does nothing with an item but compare it.
 
 ## What's only tested
 - That a plan's steps come in the order given above, and that each stray goes directly after the item ahead of it. The tests compare them with a model that moves the items of a real list.
@@ -181,7 +187,7 @@ The claims are in chains.stet and plan.stet, and those on the trees are in searc
 - That `<=` is refused on equal items, and that this is reported ahead of a conflict.
 - What a NaN label does, and `<=` at a label.
 - That "fits inside" and a comparison with a tolerance are refused, on one list each.
-- That a comparison which changes its answers loses no item.
+- That `best` and `piles` lose no item under a comparison that changes its answers.
 - The failures' messages.
 - That `best` and `piles` each run your comparison at most 3n(log₂ n + 1) times: as often as std's sort does, and at most five more times for each item. The tests count the calls on random lists, on patterns, and on lists made to defeat a quicksort. For `plan`, only the overall limit is tested, on the large lists. The prover can't count the calls that the sort makes.
 - That large lists are handled quickly. test/large.stet runs a million items in five patterns, and a million with half outside the range, and carries out every step of their plans.
