@@ -1,7 +1,7 @@
 // Runs long lists through the built package, checks the answers and prints the times. A quadratic
 // step would keep it from finishing. It takes the number of items, which is a million by default.
 
-import chains { Chain, Plan }
+import chains { BadComparison, Chain, Plan }
 import random
 
 fn less(a: Int, b: Int) -> Bool { a < b }
@@ -148,6 +148,30 @@ fn try_range(size: Size) {
   check(carry_out(size, work) == work.sorted, "the steps give the final order")
 }
 
+// Books are (class, copy), and are compared a part at a time.
+fn by_parts(a: (F64, Int), b: (F64, Int)) -> Bool {
+  if a.0 < b.0 { return true }
+  if b.0 < a.0 { return false }
+  a.1 < b.1
+}
+
+// The upper half of the classes stands ahead of the lower half, with a NaN between the two.
+fn try_one_nan(size: Size) {
+  half = size / 2
+  var books = List.filled_by(size, i => (F64(if i < half { i + half + 1 } else { i - half }), i))
+  books[half].0 = 0.0 / 0.0
+
+  var refusals = List<BadComparison>()
+  start = Clock.monotonic()
+  _ = chains.best(books, by_parts) catch BadComparison(pair) { refusals.push(pair) }
+  _ = chains.plan(books, by_parts) catch BadComparison(pair) { refusals.push(pair) }
+  _ = chains.piles(books, by_parts) catch BadComparison(pair) { refusals.push(pair) }
+  Console.print("one NaN class: the three calls took {Clock.monotonic() - start}")
+
+  check(refusals.size == 3, "each call refuses the comparison")
+  check(refusals.all(pair => pair.first < half < pair.second), "it names a book from each half")
+}
+
 fn main() {
   size = match Env.args() {
     [count] => count.to_int() else panic("the argument has to be a number")
@@ -167,4 +191,5 @@ fn main() {
   try_list("random", List.filled_by(size, _ => rng.below(size)))
   try_moving_everything(size)
   try_range(size)
+  try_one_nan(size)
 }
