@@ -114,6 +114,16 @@ pub fn best<T>(
 
   claim if is_valid_order and succeeds { is_stably_sorted(items, before, result.sorted) }
 
+  // If just one or two items make the comparison invalid, the others are still in order.
+  claim if succeeds {
+    every odd: List<Int> {
+      if odd.size <= 2 and is_valid_without(items, before, odd) {
+        is_in_order(items, before, strict, without(result.kept, odd))
+          and is_stably_sorted(items, before, without(result.sorted, odd))
+      }
+    }
+  }
+
   // A conflict names two required items that are out of order.
   claim if is_valid_order and fails Conflict { first, second } {
     required.has(first)
@@ -186,6 +196,15 @@ pub fn piles<T>(items: [T], before: fn(T, T) -> Bool, strict: Bool = false) -> L
 
   claim if fails BadComparison { first, second } { goes_wrong_at(items, before, first, second) }
   claim if has_exposed_nan(items, before) { fails }
+
+  // If just one or two items make the comparison invalid, the others are still in order.
+  claim if succeeds {
+    every odd: List<Int> {
+      if odd.size <= 2 and is_valid_without(items, before, odd) {
+        every pile in result { is_in_order(items, before, strict, without(pile, odd)) }
+      }
+    }
+  }
 
   // No split has fewer piles.
   claim if is_valid_order and succeeds {
@@ -277,6 +296,29 @@ pub spec fn is_in_order<T: Exact>(
 
 pub spec fn has_all(picks: [Int], required: [Int]) -> Bool {
   every index in required { picks.has(index) }
+}
+
+pub spec fn without(picks: [Int], left_out: [Int]) -> List<Int> {
+  picks.filter(pick => not left_out.has(pick))
+}
+
+// The comparison would be a strict weak order if the items at these indexes were left out.
+pub spec fn is_valid_without<T: Exact>(
+  items: [T],
+  before: fn(T, T) -> Bool,
+  left_out: [Int],
+) -> Bool {
+  every i, a in items {
+    every j, b in items {
+      every k, c in items {
+        left_out.has(i)
+          or left_out.has(j)
+          or left_out.has(k)
+          or (not (before(a, b) and before(b, a))
+            and (not before(a, c) or before(a, b) or before(b, c)))
+      }
+    }
+  }
 }
 
 pub spec fn total(weights: [Int]?, picks: [Int]) -> Int {

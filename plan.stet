@@ -126,6 +126,16 @@ pub fn plan<T>(
     }
   }
 
+  // If just one or two items make the comparison invalid, the others are still in order.
+  claim if succeeds {
+    every odd: List<Int> {
+      if odd.size <= 2 and is_valid_without(all, before, going + odd) {
+        is_in_order(items, before, strict, without(result.kept, odd))
+          and is_stably_sorted(all, before, without(result.sorted, odd))
+      }
+    }
+  }
+
   // A conflict names two required items that are out of order.
   claim if is_valid_order and fails Conflict { first, second } {
     required.has(first)

@@ -2,6 +2,7 @@
 // is a NaN.
 
 import chains { BadComparison, best, piles, plan }
+import random
 
 const nan = 0.0 / 0.0
 
@@ -48,4 +49,84 @@ test "a NaN class doesn't hide that an arrival goes first, and does no harm as a
   expect work.kept == [0]
   expect work.steps == [:take_off(1, 1), :put_in(2, 0)]
   expect work.sorted == [2, 0]
+}
+
+// How an odd item compares with another. The first two never give it away to a neighbor.
+type Oddness = by_place | ties | at_random
+
+// Its items are the numbers of these labels. An odd item's label is never read.
+data Shelf { labels: List<Int>, odd: List<(Int, Oddness)>, seed: u64 = 0 }
+
+fn Shelf.before(self, a: Int, b: Int) -> Bool {
+  (_, oddness) =
+    @odd.first_where(((item, _)) => item == a or item == b) else return @labels[a] < @labels[b]
+
+  match oddness {
+    :by_place => a < b
+    :ties => false
+    :at_random => {
+      var rng = random.new(@seed +% u64(a * @labels.size + b))
+      rng.below(2) == 0
+    }
+  }
+}
+
+fn Shelf.expect_in_order(self, picks: [Int], strict: Bool) {
+  labels = picks.filter(pick => not @odd.any(((item, _)) => item == pick)).map(i => @labels[i])
+  expect every at in 1..labels.size {
+    if strict { labels[at - 1] < labels[at] } else { labels[at - 1] <= labels[at] }
+  }
+}
+
+// Each call has to refuse the comparison, or have the other items in order. For the plan, the last
+// third of the items arrive.
+fn Shelf.check(self, strict: Bool, leavers: [Int] = []) {
+  items = List.filled_by(@labels.size, i => i)
+  {
+    chain = best(items, (a, b) => @before(a, b), strict: strict)
+    @expect_in_order(chain.kept, strict)
+    @expect_in_order(chain.sorted, false)
+  } catch BadComparison(_) {}
+
+  {
+    for pile in piles(items, (a, b) => @before(a, b), strict) { @expect_in_order(pile, strict) }
+  } catch BadComparison(_) {}
+
+  size = items.size - items.size / 3
+  work = plan(
+    items[..size],
+    (a, b) => @before(a, b),
+    strict: strict,
+    leavers: leavers.filter(item => item < size),
+    arrivals: items[size..],
+  ) catch BadComparison(_) {
+    return
+  }
+
+  @expect_in_order(work.kept, strict)
+  @expect_in_order(work.sorted, false)
+}
+
+test "one or two odd items hide nothing, wherever they stand among five" {
+  (first, second) = (each(0..5), each(0..5))
+  odd = [(first, each(Oddness.by_place, :ties)), (second, each(Oddness.by_place, :ties))]
+  for bits in 0..32 {
+    shelf = Shelf { labels: List.filled_by(5, at => (bits >> at) % 2), odd }
+    shelf.check(false)
+    shelf.check(true)
+  }
+}
+
+test "nor do they on a long shelf that's sorted on each side of them" (
+  seed: u64,
+  first: Oddness,
+  second: Oddness,
+  strict: Bool,
+) {
+  var rng = random.new(seed)
+  (size, run_size) = (1 + rng.below(200), 1 + rng.below(4))
+  (at, fall) = (rng.below(size), rng.below(2 + rng.below(size)))
+  labels = List.filled_by(size, i => (if i < at { i + fall } else { i }) / run_size)
+  odd = [(at, first), (at + rng.below(4), second)]
+  Shelf { labels, odd, seed }.check(strict, List.filled_by(rng.below(4), _ => rng.below(size)))
 }
