@@ -130,19 +130,22 @@ Positions count from 0, on the shelf as the earlier steps left it. Items keep th
 | `NoSuchLeaver { index }` | A leaver's index isn't on the shelf. It names the first such that was given |
 | `RequiredLeaver { index }` | An item is both required and leaving. It names the lowest |
 | `SwappedRange {}` | `highest` sorts before `lowest` |
-| `BadComparison { first, second }` | The comparison contradicted itself, as `<=` does on equal items, and `<` on floats that include a NaN. This is the only failure of `piles` |
+| `BadComparison { first, second }` | The comparison contradicted itself, as `<=` does on equal items, and `<` can on floats that include a NaN. This is the only failure of `piles` |
 | `Conflict { first, second }` | These two items are both required, but aren't in order |
 
 If several things are wrong, the first in that table is reported. `plan` checks the comparison on the remaining items followed by the arrivals.
 
 The range's two labels aren't part of that check. So a NaN label shuts nothing out, and isn't reported. Nor is `<=` caught at a label: it takes off an item that equals one, and calls two equal labels swapped.
 
-A NaN item is usually refused, and partial orders aren't supported. But each item is only checked against a few others, since checking a whole comparison would take quadratic time. So an invalid comparison can still get an answer that means nothing. These are known to slip through:
-- A NaN in a list where no two numbers differ, such as `[1, NaN]`.
-- A list that starts with a NaN, and has a NaN between any two numbers that differ, such as `[NaN, 3, NaN, 1]`.
-- NaNs in one part of a sort key, such as `[(1, 5), (2, NaN), (2, 3), (2, NaN), (2, 1)]`.
+Checking a whole comparison would take quadratic time, so each item is only checked against a few others. That's enough for two rules:
+- **If the comparison would be valid with one or two items left out, each call either refuses it, or has all the other items in order:** among the kept items, in each pile and in `sorted`. Those one or two might be books with a NaN in any part of their sort key. If the call isn't refused, they may be kept or placed anywhere, and the chain and the piles needn't be the best.
+- A NaN among plain numbers is refused if any item differs from its neighbor or from the first.
+
+So a NaN isn't always refused: `[1, NaN]` and `[(1, 5), (2, NaN), (3, 1)]` are called sorted. And if three or more items are at fault, an invalid comparison can still get an answer that means nothing. Partial orders aren't supported. These are known to slip through:
+- A list of numbers that starts with a NaN, and has three NaNs between any two numbers that differ, such as `[NaN, 3, NaN, NaN, NaN, 1]`.
+- Three NaNs in one part of a sort key, such as `[(900, 1), (NaN, 2), (NaN, 3), (NaN, 4), (100, 5)]` compared a part at a time.
 - A comparison whose ties don't mean "equal", such as "fits inside" on boxes or `a + 5 < b`. It's usually refused, but not always.
-- A comparison that goes in a circle. One that compares two numbers by value, and any other two labels as text, puts "2" before "10", "10" before "1a", and "1a" before "2".
+- A comparison that goes in a circle. One that compares two numbers by value, and any other two labels as text, calls `["10", "10a", "10b", "10c", "2"]` sorted.
 
 Each call takes O(n log n) time and O(n) memory, where n counts the arrivals too. On a million Ints, `best` took about 0.1 s if they were nearly sorted and 0.4 s if they were random, and `piles` took under 0.2 s. `plan` takes about as long as `best`, and up to 0.2 s more if nearly everything moves.
 
@@ -173,7 +176,8 @@ Even if the comparison isn't valid:
 - All three calls end without a panic or an overflow, unless memory runs out.
 
 About refusing a comparison:
-- A list is refused if one item ties with all the others, as a NaN does among numbers, and some item differs from its neighbor or from the first. For a plan, that list is the remaining items followed by the arrivals. No other invalid comparison is proved to be refused, and that includes a NaN in just one part of a sort key.
+- A list is refused if one item ties with all the others, as a NaN does among numbers, and some item differs from its neighbor or from the first. For a plan, that list is the remaining items followed by the arrivals. A NaN in just one part of a sort key needn't tie with all the others, so it may only come under the next rule.
+- If the comparison would be valid with one or two items left out, any answer from the three calls has all the other items in order: among the kept items, in each pile and in `sorted`, where equal ones are in the order of their numbers. Nothing is proved of a `Conflict` under such a comparison.
 - A `BadComparison` from `best` or `piles` names two items at which the comparison really contradicts itself. In `[1, NaN, 3]` it names 1 and 3, since each ties with the NaN between them, and yet 1 is below 3.
 - A `BadComparison` from `plan` names two different items, and neither is one to be taken off. That the comparison goes wrong at those two is proved of the function that does `plan`'s sorting, but only tested of `plan` itself.
 
@@ -189,8 +193,8 @@ The claims are in chains.stet and plan.stet, and those on the trees are in searc
 - That "fits inside" and a comparison with a tolerance are refused, on one list each.
 - That `best` and `piles` lose no item under a comparison that changes its answers.
 - The failures' messages.
-- That `best` and `piles` each run your comparison at most 3n(log₂ n + 1) times: as often as std's sort does, and at most five more times for each item. The tests count the calls on random lists, on patterns, and on lists made to defeat a quicksort. For `plan`, only the overall limit is tested, on the large lists. The prover can't count the calls that the sort makes.
-- That large lists are handled quickly. test/large.stet runs a million items in five patterns, and a million with half outside the range, and carries out every step of their plans.
+- That `best` and `piles` each run your comparison at most 3n(log₂ n + 1) + 4n times: as often as std's sort does, and at most nine more times for each item. The tests count the calls on random lists, on patterns, and on lists made to defeat a quicksort. For `plan`, only the overall limit is tested, on the large lists. The prover can't count the calls that the sort makes.
+- That large lists are handled quickly. test/large.stet runs a million items in five patterns, and a million with half outside the range, and carries out every step of their plans. It also has a million with one NaN refused.
 - That the examples above print what they say, and that `stet add` warns of no unproved guard or loop. test/importer.sh tries them in a new program.
 
 The tests also compare `best` and `piles` with models that try every subsequence and every split of a short list, and `piles` with one that deals a longer list by hand.

@@ -7,12 +7,12 @@ pub module
 
 must only panic explicitly
 
-part plan, proofs/plan
+part plan, proofs/odd_items, proofs/plan
 
 import ./patience { are_disjoint, cover }
 import ./ranking {
-  Ranking, are_ranks, are_ranks_of, goes_wrong_at, has_exposed_nan, is_by_rank, is_chain,
-  lists_each_index,
+  Ranking, agree, agree_nearby, are_ranks, are_ranks_of, goes_wrong_at, has_exposed_nan, is_by_rank,
+  is_chain, lists_each_index,
 }
 import ./search { ends_no_later, weight_at }
 import ./steps { are_economical, carried_out, is_rising, renumbered }
@@ -173,6 +173,7 @@ pub fn best<T>(
   ranked = ranking.rank(items, before)
   task = search.Task { ranks: ranked.ranks, rank_count: items.size, weights, is_required, strict }
   search.Found { kept, weight } = search.best_chain(task)
+  proof odd_items_spoil_no_chain(items, before, ranked, strict, kept)
   Chain { kept, weight, strays: strays.find(ranked, kept), sorted: ranked.order }
 }
 
@@ -237,7 +238,10 @@ pub fn piles<T>(items: [T], before: fn(T, T) -> Bool, strict: Bool = false) -> L
     }
   }
 
-  patience.deal(ranking.rank(items, before).ranks, strict)
+  ranked = ranking.rank(items, before)
+  dealt = patience.deal(ranked.ranks, strict)
+  proof odd_items_spoil_no_pile(items, before, ranked, strict, dealt)
+  dealt
 }
 
 fn check_weight_count(weights: [Int]?, item_count: Size) fails WrongWeightCount {

@@ -240,6 +240,10 @@ pub fn plan<T>(
     renumbered_order_is_sorted(ranked, numbers, compared, all, before)
   }
 
+  proof odd_items_spoil_no_plan(
+    items, all, compared, before, numbers, remaining, going, ranked, strict, kept,
+  )
+
   Plan {
     kept: kept_numbers,
     weight,
@@ -341,6 +345,7 @@ fn rank_present<T>(
   }
 
   claim if has_exposed_nan(compared, before) { fails }
+  claim if succeeds { agree_nearby(compared, before, result) }
   claim if fails BadComparison { first, second } {
     first != second and numbers.has(first) and numbers.has(second)
   }

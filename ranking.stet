@@ -35,9 +35,11 @@ pub fn rank<T>(items: [T], before: fn(T, T) -> Bool) -> Ranking fails BadCompari
   }
 
   claim if has_exposed_nan(items, before) { fails }
+  claim if succeeds { agree_nearby(items, before, result) }
 
   ranked = rank_by_neighbors(items, before)
   cross_check(items, before, ranked)
+  check_nearby(items, before, ranked)
   proof if is_one_rank(ranked) { one_rank_exposes_no_nan(items, before, ranked) }
   ranked
 }
@@ -66,6 +68,12 @@ fn rank_by_neighbors<T>(items: [T], before: fn(T, T) -> Bool) -> Ranking fails B
   claim if fails BadComparison { first, second } { goes_wrong_at(items, before, first, second) }
   claim if succeeds {
     result.order == items.sorted_indexes(before) and are_ranks_by_neighbors(items, before, result)
+  }
+
+  claim if succeeds {
+    every at in 1..items.size {
+      agree(items, before, result.ranks, result.order[at - 1], result.order[at])
+    }
   }
 
   claim if succeeds and is_one_rank(result) { all_tie_with_previous(items, before, result.order) }
@@ -181,6 +189,53 @@ fn cross_check<T>(items: [T], before: fn(T, T) -> Bool, ranked: Ranking) fails B
   }
 }
 
+// An odd item can agree with both its neighbors and hide that they're out of order, as the second
+// of (900, 1), (NaN, 2), (100, 3) does by its copy number. So each item also has to agree with
+// those two and three places back. With up to two odd items, that links each of the others to the
+// next, and a comparison that's valid on them carries the order along those links.
+fn check_nearby<T>(items: [T], before: fn(T, T) -> Bool, ranked: Ranking) fails BadComparison {
+  require ranked.ranks.size == items.size
+  require every index in ranked.order { 0 <= index < items.size }
+  proved require lists_each_index(ranked.order, items.size)
+  proved require is_by_rank(ranked.order, ranked.ranks)
+  claim if are_ranks_of(ranked.ranks, items, before) { succeeds }
+  claim if fails BadComparison { first, second } {
+    0 <= first < items.size and 0 <= second < items.size
+  }
+
+  claim if are_ranks_by_neighbors(items, before, ranked) and fails BadComparison { first, second } {
+    goes_wrong_in(items, before, ranked.order, first, second)
+  }
+
+  claim if succeeds {
+    every to in 0..items.size {
+      every from in max(to - 3, 0)..to - 1 {
+        agree(items, before, ranked.ranks, ranked.order[from], ranked.order[to])
+      }
+    }
+  }
+
+  Ranking { order, ranks } = ranked
+  for to, second in order {
+    invariant every j in 0..to {
+      every i in max(j - 3, 0)..j - 1 { agree(items, before, ranks, order[i], order[j]) }
+    }
+
+    for from in max(to - 3, 0)..to - 1 {
+      invariant every i in max(to - 3, 0)..from { agree(items, before, ranks, order[i], second) }
+
+      first = order[from]
+      is_consistent = if ranks[first] < ranks[second] {
+        before(items[first], items[second])
+      } else {
+        not before(items[first], items[second]) and not before(items[second], items[first])
+      }
+
+      if not is_consistent { fail BadComparison { first, second } }
+    }
+  }
+}
+
 // An item may follow those whose rank is below this limit.
 pub fn rank_limit(rank: Size, strict: Bool) -> Int {
   if strict { rank } else { rank + 1 }
@@ -240,6 +295,33 @@ pub spec fn rises_between<T: Exact>(
 
 pub spec fn differ<T: Exact>(a: T, b: T, before: fn(T, T) -> Bool) -> Bool {
   before(a, b) or before(b, a)
+}
+
+// Item `first` comes before item `second` if its rank is lower, and otherwise they tie.
+pub spec fn agree<T: Exact>(
+  items: [T],
+  before: fn(T, T) -> Bool,
+  ranks: [Int],
+  first: Int,
+  second: Int,
+) -> Bool {
+  ranks.size == items.size
+    and 0 <= first < items.size
+    and 0 <= second < items.size
+    and if ranks[first] < ranks[second] {
+      before(items[first], items[second])
+    } else {
+      not differ(items[first], items[second], before)
+    }
+}
+
+// Each item agrees with the three that are sorted just ahead of it.
+pub spec fn agree_nearby<T: Exact>(items: [T], before: fn(T, T) -> Bool, ranked: Ranking) -> Bool {
+  every to in 0..ranked.order.size {
+    every from in max(to - 3, 0)..to {
+      agree(items, before, ranked.ranks, ranked.order[from], ranked.order[to])
+    }
+  }
 }
 
 // One item ties with all the others, as a NaN does, and yet some item differs from its neighbor or

@@ -31,6 +31,8 @@ test "<= works as < does, until any two items are equal" (seed: u64, strict: Boo
   panic("best accepted <= on equal items")
 }
 
+fn all_tie(readings: [F64]) -> Bool { not readings.any(a => readings.any(b => a < b)) }
+
 // A list of floats has to be refused if it has a NaN and two numbers that differ, and otherwise
 // answered. The one exception is in README.md.
 fn check_readings(readings: [F64], strict: Bool) {
@@ -38,7 +40,7 @@ fn check_readings(readings: [F64], strict: Bool) {
   is_invalid = numbers.size < readings.size and numbers.any(number => number != numbers[0])
   is_hidden = is_invalid
     and readings[0].is_nan()
-    and readings.split_where(reading => reading.is_nan()).all(run => run.all(x => x == run[0]))
+    and indexes(readings.size).all(at => all_tie(readings[at..].first_items(4)))
 
   if is_invalid and not is_hidden {
     expect chains.best(readings, (a, b) => a < b, strict: strict) fails BadComparison { .. }
@@ -53,7 +55,7 @@ fn check_readings(readings: [F64], strict: Bool) {
 const nan = 0.0 / 0.0
 
 test "a NaN is refused wherever it stands in a short list" {
-  size = each(0..=5)
+  size = each(0..=6)
   for digits in 0..4.pow(size) {
     check_readings(indexes(size).map(at => [nan, 1.0, 2.0, 3.0][digits / 4.pow(at) % 4]), false)
   }
@@ -90,14 +92,14 @@ test "a comparison that sometimes lies loses no item" (seed: u64, strict: Bool) 
 }
 
 // The limit that README.md gives. A bit width is log2 rounded down, plus one.
-fn most_comparisons(size: Size) -> Int { 3 * size * size.bit_width() }
+fn most_comparisons(size: Size) -> Int { 3 * size * size.bit_width() + 4 * size }
 
 // Neither call may ask more than a sort does, two questions about each pair of sorted neighbors,
-// and three to cross-check each item.
+// three to cross-check each item, and four to check it against those two and three places back.
 fn check_comparisons(items: [Int], strict: Bool) {
   var by_sort = 0, by_best = 0, by_piles = 0
   _ = items.sorted_indexes((a, b) => counted_less(a, b, edit by_sort))
-  limit = by_sort + 5 * max(items.size - 1, 0)
+  limit = by_sort + 9 * max(items.size - 1, 0)
   expect limit <= most_comparisons(items.size)
 
   _ = chains.piles(items, (a, b) => counted_less(a, b, edit by_piles), strict)
