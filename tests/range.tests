@@ -125,8 +125,26 @@ test "the comparison isn't checked on the items outside" {
   expect plan([9, 1, 9, 2], (a, b) => a <= b, highest: 5).sorted == [1, 3]
 }
 
-test "<= puts an item that equals a label outside, as README.md warns" {
-  expect plan([1, 2, 3], (a, b) => a <= b, lowest: 1, highest: 3).sorted == [1]
+fn at_most(a: Int, b: Int) -> Bool { a <= b }
+
+test "under <= too, an item that equals a label is inside" {
+  work = plan([10, 15, 20], at_most, lowest: 10, highest: 20)
+  expect work.kept == [0, 1, 2] and work.steps.is_empty()
+
+  mixed = plan([20, 10, 21, 15, 9], at_most, lowest: 10, highest: 20)
+  expect mixed.kept == [1, 3]
+  expect mixed.steps == [:take_off(2, 2), :take_off(4, 3), :move(0, 0, 2)]
+}
+
+test "under <= too, equal labels aren't swapped" {
+  work = plan([20, 10, 21, 15, 9], at_most, lowest: 20, highest: 20)
+  expect work.kept == [0]
+  expect work.steps == [:take_off(1, 1), :take_off(2, 1), :take_off(3, 1), :take_off(4, 1)]
+  expect plan([20, 10, 21, 15, 9], at_most, lowest: 20, highest: 10) fails SwappedRange {}
+}
+
+test "<= is refused on equal items, even if they equal a label" {
+  expect plan([10, 10, 15, 20, 20], at_most, lowest: 10, highest: 20) fails BadComparison { .. }
 }
 
 test "the range goes by the comparison" {
