@@ -96,6 +96,18 @@ pub fn plan<T>(
     }
   }
 
+  // An item from one label up to the other stays, and labels that are in order aren't called
+  // swapped. Both include equals, however the comparison answers for those.
+  claim if succeeds {
+    every index, item in items {
+      if is_within(item, before, lowest, highest) { result.sorted.has(index) or leavers.has(index) }
+    }
+  }
+
+  claim if fails SwappedRange(_) {
+    lowest is some(low) and highest is some(high) and not is_at_most(low, high, before)
+  }
+
   // With neither label, all that's claimed here is about the leavers alone.
   claim if lowest is none and highest is none { going == leavers and not (fails SwappedRange) }
 
@@ -404,6 +416,20 @@ fn renumber_conflict(first: Int, second: Int, numbers: [Int]) -> Conflict {
   proved require 0 <= first < second < numbers.size
 
   Conflict { first: numbers[first], second: numbers[second] }
+}
+
+// Two items are equal if the answer is the same both ways: no under <, and yes under <=.
+pub spec fn is_at_most<T: Exact>(a: T, b: T, before: fn(T, T) -> Bool) -> Bool {
+  before(a, b) or before(a, b) == before(b, a)
+}
+
+pub spec fn is_within<T: Exact>(
+  item: T,
+  before: fn(T, T) -> Bool,
+  lowest: T?,
+  highest: T?,
+) -> Bool {
+  is_at_most(lowest else item, item, before) and is_at_most(item, highest else item, before)
 }
 
 pub spec fn is_outside<T: Exact>(

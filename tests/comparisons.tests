@@ -31,6 +31,23 @@ test "<= works as < does, until any two items are equal" (seed: u64, strict: Boo
   panic("best accepted <= on equal items")
 }
 
+test "so it does with a range, whose labels may equal an item or each other" (seed: u64) {
+  var rng = random.new(seed)
+  items = shuffled(1 + rng.below(20), edit rng)
+  ends = List.filled_by(2, _ => rng.below(items.size)).sorted()
+  (lowest, highest) = (each(none, some(ends[0])), each(none, some(ends[1])))
+  expect chains.plan(items, (a, b) => a <= b, lowest: lowest, highest: highest)
+    == chains.plan(items, (a, b) => a < b, lowest: lowest, highest: highest)
+
+  twin = ends[rng.below(2)]
+  expect chains.plan(
+    items + [twin],
+    (a, b) => a <= b,
+    lowest: lowest,
+    highest: highest,
+  ) fails BadComparison { .. }
+}
+
 fn all_tie(readings: [F64]) -> Bool { not readings.any(a => readings.any(b => a < b)) }
 
 // A list of floats has to be refused if it has a NaN and two numbers that differ, and otherwise
