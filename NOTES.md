@@ -18,6 +18,7 @@
 12. If I give neither label, no plan or failure is affected by ranges.
 13. If my comparison would be valid with one or two items left out, it's either refused, or all the other items are in order: among the kept items, in each pile and in the final order. For a plan, the list is the one in rule 6. With three or more such items, the answer can be out of order with no warning, unless rule 6 applies.
 14. A valid comparison is never refused.
+15. An item that equals a label isn't shut out by it, and equal labels aren't swapped, whether I compare by "less than" or by "less than or equal". Two that each sort before the other count as equal.
 
 ## Other rules that a user would notice
 - Equal items are in order, in chains and in piles. A caller who means strictly rising passes `strict: true`.
@@ -29,8 +30,8 @@
 - `piles` puts each item on the first pile that it may follow, so piles are listed by their first items.
 - If several pairs of required items conflict, the one reported is the first from the front that has no other required item between its two.
 - A required index or a leaver that's given twice counts once.
-- A shelf item is outside the range if it sorts before the lowest label, or the highest sorts before it. One that equals a label is inside, strict or not. Arrivals go in whatever their labels.
-- The range's labels aren't part of the check on the comparison, so a NaN label shuts nothing out.
+- A shelf item is outside the range if it sorts before the lowest label, or the highest sorts before it, and not the other way round too. `strict` makes no difference. Arrivals go in whatever their labels.
+- The range's labels aren't part of the check on the comparison, so a NaN label isn't reported. It shuts no plain number out, but a label with a NaN in just one part of its key can shut items out by its other parts.
 - A plan keeps what `best` would for the items that remain on the shelf, ties included. Arrivals don't affect that, have no weights and can't be required.
 - A plan's results and failures name items by their original numbers. On a shelf of n items, the arrivals are n, n + 1 and so on.
 - A plan's final order has equal items in the order of their numbers, strict or not.

@@ -120,7 +120,7 @@ Positions count from 0, on the shelf as the earlier steps left it. Items keep th
 - `required` has the indexes of the items that must stay, in any order.
 - `leavers` has the indexes of the items that must go, in any order. They have weights like the others, but are never given to `before`.
 - `arrivals` has new items. On a shelf of n items, they're numbered n, n + 1 and so on. They have no weights, and can't be required.
-- `lowest` and `highest` are the labels at the ends of the shelf's range, and have the items' type. Give either, both or neither. A shelf item is *outside* if it sorts before `lowest`, or `highest` sorts before it, so one that equals a label is inside, strict or not. It's taken off as a leaver is, and still needs a weight. **A required item stays, even if it's outside.** Arrivals all go in, whatever their labels.
+- `lowest` and `highest` are the labels at the ends of the shelf's range, and have the items' type. Give either, both or neither. A shelf item is *outside* if it sorts before `lowest`, or `highest` sorts before it, unless it equals that label. Two things are equal here if neither sorts before the other, or if each does, as under `<=`. So an item that equals a label isn't shut out by it, strict or not. An item outside is taken off as a leaver is, and still needs a weight. **A required item stays, even if it's outside.** Arrivals all go in, whatever their labels.
 - Equal items are in order. With `strict: true`, each item of a chain or a pile has to be above the last.
 
 | Failure | When |
@@ -129,13 +129,13 @@ Positions count from 0, on the shelf as the earlier steps left it. Items keep th
 | `NoSuchItem { index }` | A required index isn't in the list |
 | `NoSuchLeaver { index }` | A leaver's index isn't on the shelf. It names the first such that was given |
 | `RequiredLeaver { index }` | An item is both required and leaving. It names the lowest |
-| `SwappedRange {}` | `highest` sorts before `lowest` |
+| `SwappedRange {}` | `highest` sorts before `lowest`, and they aren't equal |
 | `BadComparison { first, second }` | The comparison contradicted itself, as `<=` does on equal items, and `<` can on floats that include a NaN. This is the only failure of `piles` |
 | `Conflict { first, second }` | These two items are both required, but aren't in order |
 
 If several things are wrong, the first in that table is reported. `plan` checks the comparison on the remaining items followed by the arrivals.
 
-The range's two labels aren't part of that check. So a NaN label shuts nothing out, and isn't reported. Nor is `<=` caught at a label: it takes off an item that equals one, and calls two equal labels swapped.
+The range's two labels aren't part of that check. So `<=` isn't refused for an item that equals a label, and a NaN label isn't reported. Among plain numbers it shuts nothing out, but one with a NaN in just one part of its key can shut items out by its other parts. An item with such a key can be shut out in the same way.
 
 Checking a whole comparison would take quadratic time, so each item is only checked against a few others. That's enough for two rules:
 - **If the comparison would be valid with one or two items left out, each call either refuses it, or has all the other items in order:** among the kept items, in each pile and in `sorted`. Those one or two might be books with a NaN in any part of their sort key. If the call isn't refused, they may be kept or placed anywhere, and the chain and the piles needn't be the best.
@@ -170,6 +170,7 @@ And for a plan, given a comparison that's valid on the remaining items and the a
 Even if the comparison isn't valid:
 - If you carry out a plan's steps in order, each item is where its step says, and you end with `sorted`. That has every arrival and every shelf item, once each, except for the leavers and the items outside the range that aren't required.
 - Nothing inside the range is taken off, unless it's a leaver. With neither label, only the leavers go, and there's no `SwappedRange`.
+- An item that equals a label isn't shut out by it, and equal labels aren't called swapped, under `<=` as under `<`.
 - No step touches a kept or required item, no item has two steps, and no move puts an item back where it was.
 - `plan` reports a wrong number of weights, a required index, a leaver's index, a required leaver or swapped labels whenever that's the first thing wrong, and never otherwise. It names the first leaver given that isn't on the shelf, or the lowest that's required.
 - `best` lists every item exactly once in `sorted`, and `piles` does in its piles.
@@ -189,7 +190,7 @@ The claims are in chains.stet and plan.stet, and those on the trees are in searc
 - That a plan's steps come in the order given above, and that each stray goes directly after the item ahead of it. The tests compare them with a model that moves the items of a real list.
 - That a leaver is never given to the comparison, even against a label, and that `plan` refuses just the comparisons that `best` does.
 - That `<=` is refused on equal items, and that this is reported ahead of a conflict.
-- What a NaN label does, and `<=` at a label.
+- What a NaN label does, and that `<=` gives the same plan as `<` if no two items are equal.
 - That "fits inside" and a comparison with a tolerance are refused, on one list each.
 - That `best` and `piles` lose no item under a comparison that changes its answers.
 - The failures' messages.

@@ -46,7 +46,8 @@ SwappedRange is Shown {
 // - `arrivals` has new items, which are numbered from `items.size` up. They don't affect what's
 //   kept.
 // - `lowest` and `highest` are the ends of the shelf's range. A shelf item that sorts before the
-//   one or after the other is taken off too, unless it's required.
+//   one or after the other is taken off too, unless it's required. One that equals a label is
+//   inside, even if `before` is <=.
 // - The other arguments are as they are for `best`, so the items taken off have weights too.
 pub fn plan<T>(
   items: [T],
@@ -64,7 +65,8 @@ pub fn plan<T>(
   spec going = leavers + shut_out(items, before, required, lowest, highest)
   spec compared = picked(items, remaining_numbers(items.size, going)) + arrivals
   spec is_valid_order = is_strict_weak_order(compared, before)
-  spec is_swapped = lowest is some(low) and highest is some(high) and before(high, low)
+  spec is_swapped =
+    lowest is some(low) and highest is some(high) and before(high, low) and not before(low, high)
   spec are_lists_valid = (weights is none or weights?.size == items.size)
     and (every index in required { 0 <= index < items.size and not leavers.has(index) })
     and every index in leavers { 0 <= index < items.size }
@@ -198,7 +200,10 @@ pub fn plan<T>(
   check_weight_count(weights, items.size)
   is_required = mark(required, items.size)
   var is_leaving = mark_leavers(leavers, is_required)
-  if lowest is some(low) and highest is some(high) and before(high, low) { fail SwappedRange {} }
+  if lowest is some(low) and highest is some(high) and is_below(high, low, before) {
+    fail SwappedRange {}
+  }
+
   mark_outsiders(edit is_leaving, items, before, is_required, lowest, highest)
   prove every index, leaves in is_leaving { leaves == going.has(index) }
   prove every index in required { not going.has(index) }
@@ -322,10 +327,14 @@ fn mark_outsiders<T>(
   for index, item in items {
     // A leaver mustn't be compared, since its label may be unreadable.
     if is_leaving[index] or is_required[index] { continue }
-    is_leaving[index] =
-      (lowest is some(low) and before(item, low)) or (highest is some(high) and before(high, item))
+    is_leaving[index] = (lowest is some(low) and is_below(item, low, before))
+      or (highest is some(high) and is_below(high, item, before))
   }
 }
+
+// The labels aren't part of the check on the comparison, so <= isn't refused at one. Two things
+// that each sort before the other count as equal instead.
+fn is_below<T>(a: T, b: T, before: fn(T, T) -> Bool) -> Bool { before(a, b) and not before(b, a) }
 
 fn unmarked(marks: [Bool]) -> List<Int> {
   claim result == range_list(0, marks.size).filter(index => not marks[index])
@@ -438,8 +447,8 @@ pub spec fn is_outside<T: Exact>(
   lowest: T?,
   highest: T?,
 ) -> Bool {
-  if lowest is some(label) and before(item, label) { return true }
-  highest is some(label) and before(label, item)
+  if lowest is some(label) and before(item, label) and not before(label, item) { return true }
+  highest is some(label) and before(label, item) and not before(item, label)
 }
 
 // The shelf items that are outside the range, and aren't required.

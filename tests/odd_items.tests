@@ -51,6 +51,11 @@ test "a NaN class doesn't hide that an arrival goes first, and does no harm as a
   expect work.sorted == [2, 0]
 }
 
+test "a label or a book with a NaN class meets the range by its copy" {
+  expect plan([(100.0, 1), (200.0, 9)], by_parts, lowest: (nan, 5)).sorted == [1]
+  expect plan([(nan, 1), (200.0, 9)], by_parts, lowest: (100.0, 5)).sorted == [1]
+}
+
 // How an odd item compares with another. The first two never give it away to a neighbor.
 type Oddness = by_place | ties | at_random
 

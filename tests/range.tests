@@ -104,7 +104,7 @@ test "swapped labels are reported ahead of the comparison and a conflict" {
   expect plan_swapped(required: [0, 1]) fails SwappedRange {}
 }
 
-test "a NaN label shuts nothing out" {
+test "a NaN label shuts no plain number out" {
   work = plan([3.0, 9.0, 1.0], (a, b) => a < b, lowest: nan, highest: 5.0)
   expect work.kept == [0]
   expect work.steps == [:take_off(1, 1), :move(2, 1, 0)]
