@@ -1,7 +1,7 @@
 # Notes
 
 ## Open questions about the spec
-- What should happen to a required item that's outside the shelf's range? The ticket on ranges takes off every item outside, and doesn't mention required ones. That would break rules 1 and 8, and failing would break rule 4. So the item stays and is kept, and the plan doesn't point it out. If you'd rather be told, as you are of a required leaver, rule 4 needs an exception.
+None.
 
 ## Rules that must always hold
 1. The items that I'm told to leave in place are already in order, and include every item that I said must stay.
@@ -31,6 +31,7 @@
 - If several pairs of required items conflict, the one reported is the first from the front that has no other required item between its two.
 - A required index or a leaver that's given twice counts once.
 - A shelf item is outside the range if it sorts before the lowest label, or the highest sorts before it, and not the other way round too. `strict` makes no difference. Arrivals go in whatever their labels.
+- A required item outside the range stays and is kept, and the plan doesn't point it out.
 - The range's labels aren't part of the check on the comparison, so a NaN label isn't reported. It shuts no plain number out, but a label with a NaN in just one part of its key can shut items out by its other parts.
 - A plan keeps what `best` would for the items that remain on the shelf, ties included. Arrivals don't affect that, have no weights and can't be required.
 - A plan's results and failures name items by their original numbers. On a shelf of n items, the arrivals are n, n + 1 and so on.

@@ -159,6 +159,12 @@ test "a required item stays, even if it's outside the range" {
   expect work.sorted == [3, 1, 2]
 }
 
+test "the items that belong move around a required item outside the range" {
+  work = plan([99, 10, 20, 30, 40], less, required: [0], lowest: 10, highest: 50)
+  expect work.kept == [0]
+  expect work.steps == [:move(1, 1, 0), :move(2, 2, 1), :move(3, 3, 2), :move(4, 4, 3)]
+}
+
 test "a required item outside the range can still conflict, and can't be a leaver" {
   expect plan([5, 99, 20], less, required: [1, 2], lowest: 10, highest: 50) fails Conflict {
     first: 1,
