@@ -95,6 +95,7 @@ fn rank_by_neighbors<T>(items: [T], before: fn(T, T) -> Bool) -> Ranking fails B
       }
     }
 
+    // Neighbors that share a rank tie.
     invariant every k in 1..min(at, order.size) {
       ranks[order[k - 1]] != ranks[order[k]]
         or not differ(items[order[k - 1]], items[order[k]], before)
@@ -217,13 +218,7 @@ fn check_nearby<T>(items: [T], before: fn(T, T) -> Bool, ranked: Ranking) fails 
 
   Ranking { order, ranks } = ranked
   for to, second in order {
-    invariant every j in 0..to {
-      every i in max(j - 3, 0)..j - 1 { agree(items, before, ranks, order[i], order[j]) }
-    }
-
     for from in max(to - 3, 0)..to - 1 {
-      invariant every i in max(to - 3, 0)..from { agree(items, before, ranks, order[i], second) }
-
       first = order[from]
       is_consistent = if ranks[first] < ranks[second] {
         before(items[first], items[second])

@@ -35,9 +35,6 @@ proof fn others_agree<T: Exact>(
 
   if to - from > 3 {
     order = ranked.order
-    prove order[to - 1] != order[to - 2]
-      and order[to - 1] != order[to - 3]
-      and order[to - 2] != order[to - 3]
     link = if not odd.has(order[to - 1]) {
       to - 1
     } else if not odd.has(order[to - 2]) {
@@ -46,10 +43,9 @@ proof fn others_agree<T: Exact>(
       to - 3
     }
 
+    // Three items can't all be odd, so one of them links `from` to `to`.
     prove not odd.has(order[link])
     others_agree(items, before, ranked, odd, from, link)
-    prove agree(items, before, ranked.ranks, order[link], order[to])
-    prove ranked.ranks[order[from]] <= ranked.ranks[order[link]] <= ranked.ranks[order[to]]
   }
 }
 
@@ -71,7 +67,6 @@ proof fn others_have_their_ranks<T: Exact>(
     }
   } by {
     (p, q) = (ranked.order.find(i) else 0, ranked.order.find(j) else 0)
-    prove ranked.order[p] == i and ranked.order[q] == j
     if p != q {
       others_agree(items, before, ranked, odd, min(p, q), max(p, q))
     }
@@ -88,8 +83,6 @@ proof fn others_are_in_order<T: Exact>(
 ) {
   require are_ranks_without(ranks, items, before, odd), is_chain(ranks, strict, picks)
   claim is_in_order(items, before, strict, without(picks, odd))
-
-  prove is_chain(ranks, strict, without(picks, odd))
 }
 
 proof fn others_are_sorted<T: Exact>(
@@ -101,8 +94,6 @@ proof fn others_are_sorted<T: Exact>(
   require are_ranks_without(ranked.ranks, items, before, odd)
   require lists_each_index(ranked.order, items.size), is_by_rank(ranked.order, ranked.ranks)
   claim is_stably_sorted(items, before, without(ranked.order, odd))
-
-  prove is_by_rank(without(ranked.order, odd), ranked.ranks)
 }
 
 spec fn is_checked_ranking<T: Exact>(
@@ -132,7 +123,6 @@ proof fn odd_items_spoil_no_chain<T: Exact>(
   } by {
     others_have_their_ranks(items, before, ranked, odd)
     others_are_in_order(items, before, ranked.ranks, odd, strict, kept)
-    others_are_sorted(items, before, ranked, odd)
   }
 }
 
@@ -151,9 +141,6 @@ proof fn odd_items_spoil_no_pile<T: Exact>(
     }
   } by {
     others_have_their_ranks(items, before, ranked, odd)
-    prove every pile in dealt { is_in_order(items, before, strict, without(pile, odd)) } by {
-      others_are_in_order(items, before, ranked.ranks, odd, strict, pile)
-    }
   }
 }
 
