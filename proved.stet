@@ -2,7 +2,7 @@
 // that the package gives it, so these calls give it every possible comparison: one that looks its
 // answers up in a table. Each item is a row's number, and rows may repeat.
 
-import ./chains { Chain, Plan }
+import ./chains { Chain, Plan, is_valid_without }
 import ./ranking { goes_wrong_at }
 
 pub type Table = Set<(Int, Int)>
@@ -57,4 +57,11 @@ pub proof fn a_valid_comparison_goes_wrong_nowhere(
 ) {
   require is_strict_weak_order(items, (a, b) => table.has((a, b)))
   claim not goes_wrong_at(items, (a, b) => table.has((a, b)), first, second)
+}
+
+// So the claims on odd items ask no more of the others than sorting them would.
+pub proof fn sorting_the_others_is_enough(items: [Int], table: Table, odd: [Int], others: [Int]) {
+  require every index, item in items { odd.has(index) or others.has(item) }
+  require is_strict_weak_order(others, (a, b) => table.has((a, b)))
+  claim is_valid_without(items, (a, b) => table.has((a, b)), odd)
 }
