@@ -147,7 +147,7 @@ So a NaN isn't always refused: `[1, NaN]` and `[(1, 5), (2, NaN), (3, 1)]` are c
 - A comparison whose ties don't mean "equal", such as "fits inside" on boxes or `a + 5 < b`. It's usually refused, but not always.
 - A comparison that goes in a circle. One that compares two numbers by value, and any other two labels as text, calls `["10", "10a", "10b", "10c", "2"]` sorted.
 
-Each call takes O(n log n) time and O(n) memory, where n counts the arrivals too. On a million Ints, `best` took about 0.1 s if they were nearly sorted and 0.4 s if they were random, and `piles` took under 0.2 s. `plan` takes about as long as `best`, and up to 0.2 s more if nearly everything moves.
+Each call takes O(n log n) time and O(n) memory, where n counts the arrivals too. On a million Ints, `best` took about 0.1 s if they were nearly sorted and 0.5 s if they were random, and `piles` took up to about 0.2 s. `plan` takes about as long as `best`, and up to 0.2 s more if nearly everything moves.
 
 ## What's proved
 All of this assumes that your comparison always gives the same answer for the same two items, has no effects, and doesn't panic or hang.
