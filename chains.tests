@@ -78,6 +78,15 @@ test "the largest weights add up exactly" {
   expect chain.kept == [3, 4, 5] and chain.weight == i128(most) * 3
 }
 
+test "the lowest weights add up exactly, in a chain and in a plan" {
+  weights = List.filled(3, Int.min_value())
+  chain = best([1, 2, 3], less, weights, required: [0, 1, 2])
+  expect chain.kept == [0, 1, 2] and chain.weight == -27670116110564327424
+
+  work = plan([1, 2, 3], less, weights, required: [0, 1, 2])
+  expect work.kept == [0, 1, 2] and work.weight == -27670116110564327424
+}
+
 test "there has to be a weight for each item" {
   expect best([1, 2], less, weights: [1]) fails WrongWeightCount { items: 2, weights: 1 }
   expect best([1, 2], less, weights: []) fails WrongWeightCount { items: 2, weights: 0 }
@@ -113,6 +122,16 @@ test "each item goes on the first pile that it may follow" {
 test "equal items share a pile, unless the piles have to be strict" {
   expect piles([4, 4, 4], less) == [[0, 1, 2]]
   expect piles([4, 4, 4], less, strict: true) == [[0], [1], [2]]
+}
+
+test "the two zeros of a float are equal, and its infinities sort to the ends" {
+  readings = [0.0, -0.0, F64.infinity(), -F64.infinity()]
+  chain = best(readings, (a, b) => a < b)
+  expect chain.kept == [0, 1, 2] and chain.sorted == [3, 0, 1, 2]
+  expect piles(readings, (a, b) => a < b) == [[0, 1, 2], [3]]
+
+  expect best(readings, (a, b) => a < b, strict: true).kept == [0, 2]
+  expect piles(readings, (a, b) => a < b, strict: true) == [[0, 2], [1], [3]]
 }
 
 test "of several conflicts, the first between neighboring required items is reported" {

@@ -41,6 +41,25 @@ test "nor does a NaN ahead of each plain number" {
   expect_refused([nan, 3.0, nan, 1.0], (a, b) => a < b, 1, 3)
 }
 
+test "three NaNs in a row don't hide that the numbers around them are out of order" {
+  expect_refused([3.0, nan, nan, nan, 1.0], (a, b) => a < b, 0, 4)
+}
+
+test "a NaN that's alone in its bay isn't refused" {
+  books = [(1, 5.0), (2, nan), (3, 1.0)]
+  expect best(books, (a, b) => a < b).kept == [0, 1, 2]
+  expect piles(books, (a, b) => a < b) == [[0, 1, 2]]
+
+  work = plan(books, (a, b) => a < b)
+  expect work.kept == [0, 1, 2] and work.steps.is_empty()
+}
+
+// It also goes wrong at items 2 and 4, which are found later.
+test "a comparison that goes wrong in two places is always refused at the same one" {
+  books = [(1, 5.0), (2, nan), (2, 3.0), (2, nan), (2, 1.0), (3, 1.0), (3, nan), (3, 2.0)]
+  expect_refused(books, (a, b) => a < b, 5, 7)
+}
+
 test "a NaN class doesn't hide that an arrival goes first, and does no harm as a leaver" {
   (shelf, arrivals) = ([(900.0, 1), (nan, 2)], [(100.0, 3)])
   expect plan(shelf, by_parts, arrivals: arrivals) fails BadComparison { first: 0, second: 2 }

@@ -125,6 +125,15 @@ test "equal items end in the order of their numbers, even if the chain is strict
   expect work.sorted == [0, 1, 2, 4, 5, 3]
 }
 
+test "a strict plan can take more steps than one that isn't strict" {
+  strict = plan([3, 1, 1, 1], less, strict: true)
+  expect strict.kept == [0]
+  expect strict.steps == [:move(1, 1, 0), :move(2, 2, 1), :move(3, 3, 2)]
+
+  work = plan([3, 1, 1, 1], less)
+  expect work.kept == [1, 2, 3] and work.steps == [:move(0, 0, 3)]
+}
+
 test "an empty shelf can have arrivals" {
   work = plan(List<Int>(), less, arrivals: [2, 1])
   expect work.kept.is_empty() and work.weight == 0

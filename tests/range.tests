@@ -185,6 +185,28 @@ test "labels can be text" {
   expect plan(owned, (a, b) => a < b, lowest: "B", highest: sign).sorted == [1]
 }
 
+test "a blank label is a real label" {
+  shelf = ["Adams", "Clark", "Brown"]
+  emptied = plan(shelf, (a, b) => a < b, lowest: "", highest: "")
+  expect emptied.kept.is_empty()
+  expect emptied.steps == [:take_off(0, 0), :take_off(1, 0), :take_off(2, 0)]
+
+  work = plan(shelf, (a, b) => a < b, lowest: "")
+  expect work.kept == [0, 1] and work.steps == [:move(2, 2, 1)]
+}
+
+test "a label isn't a prefix, so Mann is beyond M" {
+  work = plan(["Adams", "Mann", "M", "Lee"], (a, b) => a < b, lowest: "A", highest: "M")
+  expect work.kept == [0, 2]
+  expect work.steps == [:take_off(1, 1), :move(3, 2, 1)]
+  expect work.sorted == [0, 3, 2]
+}
+
+test "an arrival outside the range goes in, and the next plan takes it off" {
+  expect plan([10, 20], less, arrivals: [60], lowest: 10, highest: 50).steps == [:put_in(2, 2)]
+  expect plan([10, 20, 60], less, lowest: 10, highest: 50).steps == [:take_off(2, 2)]
+}
+
 unique type Parcel { grams: Int }
 
 test "labels needn't be copyable, and are only borrowed" {
