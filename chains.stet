@@ -9,13 +9,14 @@ must only panic explicitly
 
 part plan, proofs/odd_items, proofs/plan
 
+import ./index_lists { is_rising, lists_each_index, renumbered }
 import ./patience { are_disjoint, cover }
 import ./ranking {
   Ranking, agree, agree_nearby, are_ranks, are_ranks_of, goes_wrong_at, has_exposed_nan, is_by_rank,
-  is_chain, lists_each_index,
+  is_chain,
 }
 import ./search { ends_no_later, weight_at }
-import ./steps { are_economical, carried_out, is_rising, renumbered }
+import ./steps { are_economical, carried_out }
 import ./strays { reshelved }
 
 pub type Stray = strays.Stray

@@ -1,6 +1,8 @@
 // Turns the caller's items and comparison into whole numbers, so that the other modules need
 // neither.
 
+import ./index_lists { lists_each_index, rising_indexes_are_in_place }
+
 pub data Ranking {
   // The items' indexes in sorted order. Equal items are in the order that they were given.
   order: List<Int>,
@@ -331,14 +333,6 @@ pub spec fn has_exposed_nan<T: Exact>(items: [T], before: fn(T, T) -> Bool) -> B
     }
 }
 
-// The list has each number from 0 up to `count` once, and nothing else.
-pub spec fn lists_each_index(indexes: [Int], count: Int) -> Bool {
-  indexes.size == count
-    and (every index in indexes { 0 <= index < count })
-    and (every index in 0..count { indexes.has(index) })
-    and indexes.all_distinct(index => index)
-}
-
 // Item a has a lower rank than item b, or the same rank and a lower index.
 pub spec fn sorts_before(ranks: [Int], a: Int, b: Int) -> Bool {
   0 <= a < ranks.size
@@ -405,10 +399,4 @@ proof fn one_rank_exposes_no_nan<T: Exact>(items: [T], before: fn(T, T) -> Bool,
   claim not has_exposed_nan(items, before)
 
   rising_indexes_are_in_place(ranked.order)
-}
-
-pub proof fn rising_indexes_are_in_place(indexes: [Int]) {
-  require every index in indexes { 0 <= index < indexes.size }
-  require every at in 1..indexes.size { indexes[at - 1] < indexes[at] }
-  claim every at, index in indexes { index == at }
 }

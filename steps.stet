@@ -2,8 +2,9 @@
 
 part proofs/steps
 
+import ./index_lists { is_rising, lists_each_index, renumbered, rising_indexes_are_in_place }
 import ./positions { Positions }
-import ./ranking { Ranking, is_by_rank, lists_each_index, rising_indexes_are_in_place }
+import ./ranking { Ranking, is_by_rank }
 
 // Positions count from 0, on the shelf as the earlier steps left it.
 pub type Step =
@@ -197,14 +198,4 @@ pub spec fn are_economical(steps: [Step]) -> Bool {
   steps.all_distinct(step => step.item()) and every step in steps {
     if step is :move(_, from, to) { from != to }
   }
-}
-
-pub spec fn is_rising(numbers: [Int]) -> Bool {
-  every j in 0..numbers.size {
-    every i in 0..j { numbers[i] < numbers[j] }
-  }
-}
-
-pub spec fn renumbered(indexes: [Int], numbers: [Int]) -> List<Int> {
-  indexes.map(index => numbers.get(index) else 0)
 }

@@ -1,6 +1,7 @@
 // Works out where the items that aren't kept belong.
 
-import ./ranking { Ranking, is_by_rank, lists_each_index, sorts_before }
+import ./index_lists { lists_each_index }
+import ./ranking { Ranking, is_by_rank, sorts_before }
 
 // The item at `index` belongs in a gap of the chain. Gap g is just before kept[g], so gap 0 is the
 // front and gap kept.size is the end.
