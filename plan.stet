@@ -372,11 +372,6 @@ fn rank_present<T>(
   }
 
   claim if succeeds { result.ranks.size == numbers.size }
-  claim if succeeds {
-    are_ranks(result.ranks)
-      and lists_each_index(result.order, numbers.size)
-      and is_by_rank(result.order, result.ranks)
-  }
 
   var present = List<read T>()
   for at, number in remaining {

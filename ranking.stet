@@ -3,12 +3,16 @@
 
 import ./index_lists { lists_each_index, rising_indexes_are_in_place }
 
-pub data Ranking {
+pub type Ranking {
   // The items' indexes in sorted order. Equal items are in the order that they were given.
-  order: List<Int>,
+  pub readonly order: List<Int>,
   // For each item, the number of different values that come before it. Equal items share a rank.
-  ranks: List<Int>,
+  pub readonly ranks: List<Int>,
 }
+  // These hold whatever the comparison was.
+  claim are_ranks(@ranks)
+  claim lists_each_index(@order, @ranks.size)
+  claim is_by_rank(@order, @ranks)
 
 // The comparison contradicted itself. It sorted the item at index `first` ahead of the one at
 // `second`, but its answers about those two don't agree with its answers about the others.
@@ -26,11 +30,6 @@ pub fn rank<T>(items: [T], before: fn(T, T) -> Bool) -> Ranking fails BadCompari
   }
 
   claim if succeeds { result.ranks.size == items.size }
-  claim if succeeds { are_ranks(result.ranks) }
-  claim if succeeds {
-    lists_each_index(result.order, items.size) and is_by_rank(result.order, result.ranks)
-  }
-
   claim if fails BadComparison { first, second } { goes_wrong_at(items, before, first, second) }
   claim if fails BadComparison { first, second } {
     0 <= first < items.size and 0 <= second < items.size
@@ -60,11 +59,6 @@ fn rank_by_neighbors<T>(items: [T], before: fn(T, T) -> Bool) -> Ranking fails B
   claim if succeeds { result.ranks.size == items.size }
   claim if succeeds {
     every index in result.order { 0 <= index < items.size }
-  }
-
-  claim if succeeds { are_ranks(result.ranks) }
-  claim if succeeds {
-    lists_each_index(result.order, items.size) and is_by_rank(result.order, result.ranks)
   }
 
   claim if fails BadComparison { first, second } { goes_wrong_at(items, before, first, second) }
@@ -133,8 +127,6 @@ fn rank_by_neighbors<T>(items: [T], before: fn(T, T) -> Bool) -> Ranking fails B
 fn cross_check<T>(items: [T], before: fn(T, T) -> Bool, ranked: Ranking) fails BadComparison {
   require ranked.ranks.size == items.size
   require every index in ranked.order { 0 <= index < items.size }
-  proved require lists_each_index(ranked.order, items.size)
-  proved require is_by_rank(ranked.order, ranked.ranks)
   claim if are_ranks_of(ranked.ranks, items, before) { succeeds }
   claim if fails BadComparison { first, second } {
     0 <= first < items.size and 0 <= second < items.size
@@ -199,8 +191,6 @@ fn cross_check<T>(items: [T], before: fn(T, T) -> Bool, ranked: Ranking) fails B
 fn check_nearby<T>(items: [T], before: fn(T, T) -> Bool, ranked: Ranking) fails BadComparison {
   require ranked.ranks.size == items.size
   require every index in ranked.order { 0 <= index < items.size }
-  proved require lists_each_index(ranked.order, items.size)
-  proved require is_by_rank(ranked.order, ranked.ranks)
   claim if are_ranks_of(ranked.ranks, items, before) { succeeds }
   claim if fails BadComparison { first, second } {
     0 <= first < items.size and 0 <= second < items.size
@@ -314,7 +304,7 @@ pub spec fn agree<T: Exact>(
 
 // Each item agrees with the three that are sorted just ahead of it.
 pub spec fn agree_nearby<T: Exact>(items: [T], before: fn(T, T) -> Bool, ranked: Ranking) -> Bool {
-  every to in 0..ranked.order.size {
+  ranked.ranks.size == items.size and every to in 0..ranked.order.size {
     every from in max(to - 3, 0)..to {
       agree(items, before, ranked.ranks, ranked.order[from], ranked.order[to])
     }
@@ -393,7 +383,7 @@ spec fn all_tie_with_first<T: Exact>(items: [T], before: fn(T, T) -> Bool, order
 
 // If all the items share a rank, the sort moved none, so its neighbors are the list's own.
 proof fn one_rank_exposes_no_nan<T: Exact>(items: [T], before: fn(T, T) -> Bool, ranked: Ranking) {
-  require lists_each_index(ranked.order, items.size) and is_by_rank(ranked.order, ranked.ranks)
+  require ranked.ranks.size == items.size
   require is_one_rank(ranked) and all_tie_with_previous(items, before, ranked.order)
   require all_tie_with_first(items, before, ranked.order)
   claim not has_exposed_nan(items, before)

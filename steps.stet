@@ -33,8 +33,7 @@ pub fn list(
   proved require numbers[..remaining_count]
     == range_list(0, is_leaving.size).filter(item => not is_leaving[item])
   proved require every at in remaining_count..numbers.size { numbers[at] >= is_leaving.size }
-  proved require lists_each_index(ranked.order, numbers.size)
-    and is_by_rank(ranked.order, ranked.ranks)
+  proved require ranked.ranks.size == numbers.size
   proved require is_rising(kept) and is_by_rank(kept, ranked.ranks)
   proved require every index in kept { 0 <= index < remaining_count }
   proved require sorted == renumbered(ranked.order, numbers)
@@ -51,7 +50,7 @@ pub fn list(
   remaining = numbers[..remaining_count]
   prove every item in remaining { 0 <= item < is_leaving.size and not is_leaving[item] }
   order = ranked.order.filter(index => index < remaining_count)
-  proof dropping_arrivals(ranked.order, ranked.ranks, numbers, remaining_count, is_leaving.size)
+  proof dropping_arrivals(ranked, numbers, remaining_count, is_leaving.size)
   first = take_offs(is_leaving)
   second = moves(remaining, order, kept)
   third = put_ins(sorted, is_leaving.size)

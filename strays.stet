@@ -1,6 +1,5 @@
 // Works out where the items that aren't kept belong.
 
-import ./index_lists { lists_each_index }
 import ./ranking { Ranking, is_by_rank, sorts_before }
 
 // The item at `index` belongs in a gap of the chain. Gap g is just before kept[g], so gap 0 is the
@@ -9,8 +8,7 @@ pub data Stray { index: Int, gap: Int }
 
 // Returns the items that aren't kept, in sorted order.
 pub fn find(ranked: Ranking, kept: [Int]) -> List<Stray> {
-  proved require lists_each_index(ranked.order, ranked.ranks.size)
-  proved require is_by_rank(ranked.order, ranked.ranks) and is_by_rank(kept, ranked.ranks)
+  proved require is_by_rank(kept, ranked.ranks)
   proved require every index in kept { 0 <= index < ranked.ranks.size }
   claim reshelved(kept, result) == ranked.order
   claim kept.size + result.size == ranked.order.size

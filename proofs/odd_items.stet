@@ -25,7 +25,7 @@ proof fn others_agree<T: Exact>(
   from: Int,
   to: Int,
 ) {
-  require is_checked_ranking(items, before, ranked)
+  require agree_nearby(items, before, ranked)
   require odd.size <= 2, is_valid_without(items, before, odd)
   require 0 <= from < to < items.size,
     not odd.has(ranked.order[from]),
@@ -55,7 +55,7 @@ proof fn others_have_their_ranks<T: Exact>(
   ranked: Ranking,
   odd: [Int],
 ) {
-  require is_checked_ranking(items, before, ranked)
+  require agree_nearby(items, before, ranked)
   require odd.size <= 2, is_valid_without(items, before, odd)
   claim are_ranks_without(ranked.ranks, items, before, odd)
 
@@ -92,19 +92,7 @@ proof fn others_are_sorted<T: Exact>(
   odd: [Int],
 ) {
   require are_ranks_without(ranked.ranks, items, before, odd)
-  require lists_each_index(ranked.order, items.size), is_by_rank(ranked.order, ranked.ranks)
   claim is_stably_sorted(items, before, without(ranked.order, odd))
-}
-
-spec fn is_checked_ranking<T: Exact>(
-  items: [T],
-  before: fn(T, T) -> Bool,
-  ranked: Ranking,
-) -> Bool {
-  ranked.ranks.size == items.size
-    and lists_each_index(ranked.order, items.size)
-    and is_by_rank(ranked.order, ranked.ranks)
-    and agree_nearby(items, before, ranked)
 }
 
 proof fn odd_items_spoil_no_chain<T: Exact>(
@@ -114,7 +102,7 @@ proof fn odd_items_spoil_no_chain<T: Exact>(
   strict: Bool,
   kept: [Int],
 ) {
-  require is_checked_ranking(items, before, ranked), is_chain(ranked.ranks, strict, kept)
+  require agree_nearby(items, before, ranked), is_chain(ranked.ranks, strict, kept)
   claim every odd: List<Int> {
     if odd.size <= 2 and is_valid_without(items, before, odd) {
       is_in_order(items, before, strict, without(kept, odd))
@@ -133,7 +121,7 @@ proof fn odd_items_spoil_no_pile<T: Exact>(
   strict: Bool,
   dealt: [List<Int>],
 ) {
-  require is_checked_ranking(items, before, ranked)
+  require agree_nearby(items, before, ranked)
   require every pile in dealt { is_chain(ranked.ranks, strict, pile) }
   claim every odd: List<Int> {
     if odd.size <= 2 and is_valid_without(items, before, odd) {
@@ -162,9 +150,7 @@ proof fn odd_items_spoil_no_plan<T: Exact>(
   strict: Bool,
   kept: [Int],
 ) {
-  require is_checked_ranking(compared, before, ranked),
-    compared.size == numbers.size,
-    is_rising(numbers)
+  require agree_nearby(compared, before, ranked), compared.size == numbers.size, is_rising(numbers)
   require every at, number in numbers {
     0 <= number < all.size and not going.has(number) and identical(compared[at], all[number])
   }

@@ -216,9 +216,7 @@ proof fn renumbered_order_is_sorted<T: Exact>(
   all: [T],
   before: fn(T, T) -> Bool,
 ) {
-  require lists_each_index(ranked.order, numbers.size),
-    is_by_rank(ranked.order, ranked.ranks),
-    is_rising(numbers)
+  require is_rising(numbers)
   require compared.size == numbers.size, are_ranks_of(ranked.ranks, compared, before)
   require every at, number in numbers {
     0 <= number < all.size and identical(compared[at], all[number])

@@ -98,22 +98,14 @@ proof fn carrying_out_in_parts(shelf: [Int], first: [Step], rest: [Step]) {
 }
 
 // The order without its arrivals is an order of the remaining items.
-proof fn dropping_arrivals(
-  order: [Int],
-  ranks: [Int],
-  numbers: [Int],
-  count: Int,
-  first_arrival: Int,
-) {
-  require lists_each_index(order, numbers.size),
-    is_by_rank(order, ranks),
-    0 <= count <= numbers.size
+proof fn dropping_arrivals(ranked: Ranking, numbers: [Int], count: Int, first_arrival: Int) {
+  require ranked.ranks.size == numbers.size, 0 <= count <= numbers.size
   require every at, number in numbers { (number < first_arrival) == (at < count) }
 
-  spec rest = order.filter(index => index < count)
-  claim lists_each_index(rest, count) and is_by_rank(rest, ranks)
+  spec rest = ranked.order.filter(index => index < count)
+  claim lists_each_index(rest, count) and is_by_rank(rest, ranked.ranks)
   claim renumbered(rest, numbers[..count])
-    == renumbered(order, numbers).filter(item => item < first_arrival)
+    == renumbered(ranked.order, numbers).filter(item => item < first_arrival)
 
   prove every index in 0..count { rest.has(index) }
   pigeonhole_in_range(rest, index => index, 0, count)
