@@ -241,7 +241,7 @@ pub fn plan<T>(
       )
     }
 
-    fail renumber_conflict(first, second, remaining)
+    fail Conflict { first: number_at(first, remaining), second: number_at(second, remaining) }
   }
 
   kept_numbers = renumber(kept, remaining)
@@ -404,7 +404,7 @@ fn rank_numbered<T>(items: [T], numbers: [Int], before: fn(T, T) -> Bool) -> Ran
   }
 
   ranking.rank(items, before) catch BadComparison { first, second } {
-    fail BadComparison { first: numbers[first], second: numbers[second] }
+    fail BadComparison { first: number_at(first, numbers), second: number_at(second, numbers) }
   }
 }
 
@@ -416,10 +416,10 @@ fn renumber(indexes: [Int], numbers: [Int]) -> List<Int> {
 }
 
 // An importer's check can't use claims to remove a guard in generic code, so this stands apart.
-fn renumber_conflict(first: Int, second: Int, numbers: [Int]) -> Conflict {
-  proved require 0 <= first < second < numbers.size
+fn number_at(index: Int, numbers: [Int]) -> Int {
+  proved require 0 <= index < numbers.size
 
-  Conflict { first: numbers[first], second: numbers[second] }
+  numbers[index]
 }
 
 // Two items are equal if the answer is the same both ways: no under <, and yes under <=.
