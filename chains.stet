@@ -74,24 +74,11 @@ pub fn best<T>(
 
   claim if succeeds { result.weight == total(weights, result.kept) }
 
-  // No other such subsequence is heavier, or as heavy and longer.
+  // No other such subsequence is heavier, or as heavy and longer, or ties and ends sooner.
   claim if is_valid_order and succeeds {
     every other: List<Int> {
       if is_in_order(items, before, strict, other) and has_all(other, required) {
-        total(weights, other) < result.weight
-          or (total(weights, other) == result.weight and other.size <= result.kept.size)
-      }
-    }
-  }
-
-  // Of those that are as heavy and as long, it's the one that ends soonest.
-  claim if is_valid_order and succeeds {
-    every other: List<Int> {
-      if is_in_order(items, before, strict, other)
-          and has_all(other, required)
-          and total(weights, other) == result.weight
-          and other.size == result.kept.size {
-        ends_no_later(result.kept, other)
+        is_as_good(weights, result.kept, other)
       }
     }
   }
@@ -125,26 +112,9 @@ pub fn best<T>(
     }
   }
 
-  // A conflict names two required items that are out of order.
+  // A conflict names the first two required items that are out of order.
   claim if is_valid_order and fails Conflict { first, second } {
-    required.has(first)
-      and required.has(second)
-      and 0 <= first < second < items.size
-      and not may_follow(items[first], items[second], before, strict)
-  }
-
-  // No required item stands between those two.
-  claim if is_valid_order and fails Conflict { first, second } {
-    every index in required { not first < index < second }
-  }
-
-  // It's the first conflict, since the required items ahead of its second are all in order.
-  claim if is_valid_order and fails Conflict { second, .. } {
-    every later in required {
-      every earlier in required {
-        if earlier < later < second { may_follow(items[earlier], items[later], before, strict) }
-      }
-    }
+    is_first_conflict(items, before, strict, required, first, second)
   }
 
   // Nobody is told of a conflict if their required items could all have stayed.
@@ -328,6 +298,38 @@ pub spec fn is_valid_without<T: Exact>(
 
 pub spec fn total(weights: [Int]?, picks: [Int]) -> Int {
   if weights is some(given) { picks.sum(pick => given.get(pick) else 0) } else { picks.size }
+}
+
+// The picks are heavier, or as heavy and longer, or tie with the others and end no later.
+pub spec fn is_as_good(weights: [Int]?, picks: [Int], other: [Int]) -> Bool {
+  if total(weights, picks) != total(weights, other) {
+    return total(weights, picks) > total(weights, other)
+  }
+
+  if picks.size != other.size { return picks.size > other.size }
+  ends_no_later(picks, other)
+}
+
+// The two are required but out of order, and no required item stands between them. The required
+// items ahead of the second are all in order.
+pub spec fn is_first_conflict<T: Exact>(
+  items: [T],
+  before: fn(T, T) -> Bool,
+  strict: Bool,
+  required: [Int],
+  first: Int,
+  second: Int,
+) -> Bool {
+  required.has(first)
+    and required.has(second)
+    and 0 <= first < second < items.size
+    and not may_follow(items[first], items[second], before, strict)
+    and (every index in required { 0 <= index < items.size and not first < index < second })
+    and every later in required {
+      every earlier in required {
+        if earlier < later < second { may_follow(items[earlier], items[later], before, strict) }
+      }
+    }
 }
 
 // No item comes before one to its left, and equal items are in the order that they were given.

@@ -86,18 +86,6 @@ pub fn plan<T>(
 
   claim if is_valid_order and succeeds { is_stably_sorted(all, before, result.sorted) }
 
-  // Nothing is taken off unless it was listed, or is beyond a label that was given.
-  claim if succeeds {
-    every step in result.steps {
-      if step is :take_off(item, _) {
-        0 <= item < items.size
-          and (leavers.has(item)
-            or (lowest is some(low) and before(items[item], low))
-            or (highest is some(high) and before(high, items[item])))
-      }
-    }
-  }
-
   // An item from one label up to the other stays, and labels that are in order aren't called
   // swapped. Both include equals, however the comparison answers for those.
   claim if succeeds {
@@ -150,21 +138,9 @@ pub fn plan<T>(
     }
   }
 
-  // A conflict names two required items that are out of order.
+  // A conflict names the first two required items that are out of order.
   claim if is_valid_order and fails Conflict { first, second } {
-    required.has(first)
-      and required.has(second)
-      and 0 <= first < second < items.size
-      and not may_follow(items[first], items[second], before, strict)
-  }
-
-  // It's the first conflict, and no required item stands between its two.
-  claim if is_valid_order and fails Conflict { first, second } {
-    every later in required {
-      not first < later < second and every earlier in required {
-        if earlier < later < second { may_follow(items[earlier], items[later], before, strict) }
-      }
-    }
+    is_first_conflict(items, before, strict, required, first, second)
   }
 
   // Each wrong argument is reported, unless one that's listed above it is wrong too.
@@ -427,6 +403,9 @@ pub spec fn is_at_most<T: Exact>(a: T, b: T, before: fn(T, T) -> Bool) -> Bool {
   before(a, b) or before(a, b) == before(b, a)
 }
 
+// This is the opposite of `is_outside`, and is kept apart on purpose. That one restates the rule
+// that the code follows, so it would share a mistake in the rule. This one is worded from the
+// caller's side, to claim that an item which belongs is never lost.
 pub spec fn is_within<T: Exact>(
   item: T,
   before: fn(T, T) -> Bool,
@@ -436,6 +415,7 @@ pub spec fn is_within<T: Exact>(
   is_at_most(lowest else item, item, before) and is_at_most(item, highest else item, before)
 }
 
+// The rule that decides what the range shuts out.
 pub spec fn is_outside<T: Exact>(
   item: T,
   before: fn(T, T) -> Bool,
@@ -482,14 +462,4 @@ pub spec fn picked<T: Exact>(items: [T], picks: [Int]) -> List<T> {
 
 pub spec fn has_none(picks: [Int], leavers: [Int]) -> Bool {
   every pick in picks { not leavers.has(pick) }
-}
-
-// The picks are heavier, or as heavy and longer, or tie with the others and end no later.
-pub spec fn is_as_good(weights: [Int]?, picks: [Int], other: [Int]) -> Bool {
-  if total(weights, picks) != total(weights, other) {
-    return total(weights, picks) > total(weights, other)
-  }
-
-  if picks.size != other.size { return picks.size > other.size }
-  ends_no_later(picks, other)
 }

@@ -4,6 +4,7 @@
 
 import ./chains { Chain, Plan, is_valid_without }
 import ./ranking { goes_wrong_at }
+import ./steps { Step, are_economical, carried_out }
 
 pub type Table = Set<(Int, Int)>
 
@@ -64,4 +65,24 @@ pub proof fn sorting_the_others_is_enough(items: [Int], table: Table, odd: [Int]
   require every index, item in items { odd.has(index) or others.has(item) }
   require is_strict_weak_order(others, (a, b) => table.has((a, b)))
   claim is_valid_without(items, (a, b) => table.has((a, b)), odd)
+}
+
+// So what `plan` claims of its final order means that it only takes off shelf items that are going.
+pub proof fn an_item_taken_off_is_gone(item_count: Size, work: [Step], sorted: [Int], item: Int) {
+  require are_economical(work), carried_out(range_list(0, item_count), work) == some(sorted)
+  claim if work.any(step => step is :take_off(taken, _) and taken == item) {
+    0 <= item < item_count and not sorted.has(item)
+  }
+
+  claim if work.all(step => step.item() != item) {
+    sorted.count_of(item) == Int(0 <= item < item_count)
+  }
+
+  decreases work.size
+
+  if work.size > 0 {
+    earlier = work[..work.size - 1]
+    row = carried_out(range_list(0, item_count), earlier) else []
+    an_item_taken_off_is_gone(item_count, earlier, row, item)
+  }
 }

@@ -43,10 +43,6 @@ pub fn list(
     every index in kept { step.item() != numbers[index] }
   }
 
-  claim every step in result {
-    if step is :take_off(item, _) { is_leaving.get(item) == true }
-  }
-
   remaining = numbers[..remaining_count]
   prove every item in remaining { 0 <= item < is_leaving.size and not is_leaving[item] }
   order = ranked.order.filter(index => index < remaining_count)

@@ -167,13 +167,7 @@ proof fn renumbered_conflict_is_first<T: Exact>(
   require is_task_for(task, remaining, items.size, weights, required, leavers),
     has_ranks_for(task, remaining, items, before)
   require task.is_first_conflict(first, second)
-  claim every later in required {
-    every earlier in required {
-      if earlier < later < remaining[second] {
-        may_follow(items[earlier], items[later], before, task.strict)
-      }
-    }
-  }
+  claim is_first_conflict(items, before, task.strict, required, remaining[first], remaining[second])
 }
 
 proof fn unmarked_are_remaining(is_leaving: [Bool], leavers: [Int]) {

@@ -21,7 +21,7 @@ spec fn is_step(task: Task, earlier: Int, later: Int) -> Bool {
     and skips_no_required(task, earlier, later)
 }
 
-spec fn is_at_most(weight: Int, count: Int, ending: Ending) -> Bool {
+spec fn is_no_better_than(weight: Int, count: Int, ending: Ending) -> Bool {
   weight < ending.weight or (weight == ending.weight and count <= ending.count)
 }
 
@@ -44,7 +44,11 @@ spec fn are_best(task: Task, endings: [Ending?]) -> Bool {
     every earlier in no_item..index {
       if is_step(task, earlier, index) and ending_at(endings, earlier) is some(start) {
         entry is some(ending)
-          and is_at_most(start.weight + weight_at(task.weights, index), start.count + 1, ending)
+          and is_no_better_than(
+            start.weight + weight_at(task.weights, index),
+            start.count + 1,
+            ending,
+          )
       }
     }
   }
@@ -72,7 +76,7 @@ spec fn is_winner(task: Task, endings: [Ending?], winner: Ending) -> Bool {
     and skips_no_required(task, winner.last, endings.size)
     and every last in no_item..endings.size {
       if skips_no_required(task, last, endings.size) and ending_at(endings, last) is some(ending) {
-        is_at_most(ending.weight, ending.count, winner)
+        is_no_better_than(ending.weight, ending.count, winner)
           and (last >= winner.last
             or ending.weight != winner.weight
             or ending.count != winner.count)
@@ -140,7 +144,7 @@ proof fn no_chain_beats_the_table(task: Task, endings: [Ending?], picks: [Int]) 
   require task.allows_up_to(picks, (picks.last() else no_item) + 1)
   decreases picks.size
   claim ending_at(endings, picks.last() else no_item) is some(ending)
-    and is_at_most(task.total(picks), picks.size, ending)
+    and is_no_better_than(task.total(picks), picks.size, ending)
 
   if picks.last() is some(last) {
     rest = picks[..picks.size - 1]
