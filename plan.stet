@@ -1,4 +1,7 @@
 // Turns the best chain into a work plan, with the positions that a person at the shelf would see.
+//
+// The leavers are the items that the caller lists. Those and the ones that the range shuts out are
+// "going", and the shelf's other items are "remaining".
 
 part of chains
 
@@ -175,21 +178,19 @@ pub fn plan<T>(
 
   check_weight_count(weights, items.size)
   is_required = mark(required, items.size)
-  var is_leaving = mark_leavers(leavers, is_required)
-  if lowest is some(low) and highest is some(high) and is_below(high, low, before) {
-    fail SwappedRange {}
-  }
+  is_leaver = mark_leavers(leavers, is_required)
+  check_labels(before, lowest, highest)
 
-  mark_outsiders(edit is_leaving, items, before, is_required, lowest, highest)
-  prove every index, leaves in is_leaving { leaves == going.has(index) }
+  is_going = mark_going(is_leaver, items, before, is_required, lowest, highest)
+  prove every index, goes in is_going { goes == going.has(index) }
   prove every index in required { not going.has(index) }
 
   // The other modules only see the remaining items followed by the arrivals, so their indexes have
   // to be looked up in `numbers`.
-  remaining = unmarked(is_leaving)
+  remaining = unmarked(is_going)
   numbers = remaining + List.filled_by(arrivals.size, index => items.size + index)
-  proof required_items_remain(is_leaving, remaining, required)
-  proof unmarked_are_remaining(is_leaving, going)
+  proof required_items_remain(is_going, remaining, required)
+  proof unmarked_are_remaining(is_going, going)
   prove remaining == remaining_numbers(items.size, going)
   proof numbers_are_those_present(numbers, items.size, going, arrivals.size)
   prove every at, number in numbers {
@@ -241,18 +242,18 @@ pub fn plan<T>(
     kept: kept_numbers,
     weight,
     sorted,
-    steps: steps.list(is_leaving, numbers, remaining.size, ranked, kept, sorted),
+    steps: steps.list(is_going, numbers, remaining.size, ranked, kept, sorted),
   }
 }
 
-// Returns whether each of the items is leaving.
+// Returns whether each of the items is a leaver.
 fn mark_leavers(leavers: [Int], is_required: [Bool]) -> List<Bool>
     fails NoSuchLeaver | RequiredLeaver {
   spec count = is_required.size
 
   claim if succeeds { result.size == is_required.size }
   claim if succeeds {
-    every index, is_leaving in result { is_leaving == leavers.has(index) }
+    every index, is_leaver in result { is_leaver == leavers.has(index) }
   }
 
   claim succeeds == every index in leavers { 0 <= index < count and not is_required[index] }
@@ -267,7 +268,7 @@ fn mark_leavers(leavers: [Int], is_required: [Bool]) -> List<Bool>
       and every other in leavers { other >= index or not is_required[other] }
   }
 
-  is_leaving = mark(leavers, is_required.size) catch NoSuchItem { index } {
+  is_leaver = mark(leavers, is_required.size) catch NoSuchItem { index } {
     fail NoSuchLeaver { index }
   }
 
@@ -275,37 +276,48 @@ fn mark_leavers(leavers: [Int], is_required: [Bool]) -> List<Bool>
     fail RequiredLeaver { index }
   }
 
-  is_leaving
+  is_leaver
 }
 
-// Marks the items outside the range as leaving too, apart from those that are required.
-fn mark_outsiders<T>(
-  edit is_leaving: [Bool],
+fn check_labels<T>(before: fn(T, T) -> Bool, lowest: read T?, highest: read T?) fails SwappedRange {
+  if lowest is some(low) and highest is some(high) and is_below(high, low, before) {
+    fail SwappedRange {}
+  }
+}
+
+// Returns whether each of the items is going: it's a leaver, or is outside the range and isn't
+// required.
+fn mark_going<T>(
+  take is_leaver: List<Bool>,
   items: [T],
   before: fn(T, T) -> Bool,
   is_required: [Bool],
   lowest: read T?,
   highest: read T?,
-) {
-  require is_leaving.size == items.size and is_required.size == items.size
+) -> List<Bool> {
+  require is_leaver.size == items.size and is_required.size == items.size
+  claim result.size == items.size
 
   // This doesn't mention `before`, so it's known even of a comparison that has effects.
   claim every index, stays in is_required {
-    if stays { is_leaving[index] == (old is_leaving)[index] }
+    if stays { result[index] == is_leaver[index] }
   }
 
   claim every index, item in items {
-    is_leaving[index]
-      == ((old is_leaving)[index]
+    result[index]
+      == (is_leaver[index]
         or (not is_required[index] and is_outside(item, before, lowest, highest)))
   }
 
+  var is_going = is_leaver
   for index, item in items {
     // A leaver mustn't be compared, since its label may be unreadable.
-    if is_leaving[index] or is_required[index] { continue }
-    is_leaving[index] = (lowest is some(low) and is_below(item, low, before))
+    if is_going[index] or is_required[index] { continue }
+    is_going[index] = (lowest is some(low) and is_below(item, low, before))
       or (highest is some(high) and is_below(high, item, before))
   }
+
+  is_going
 }
 
 // The labels aren't part of the check on the comparison, so <= isn't refused at one. Two things
@@ -445,13 +457,13 @@ pub spec fn shut_out<T: Exact>(
     .filter(index => is_outside(items[index], before, lowest, highest) and not required.has(index))
 }
 
-pub spec fn remaining_numbers(item_count: Int, leavers: [Int]) -> List<Int> {
+pub spec fn remaining_numbers(item_count: Int, going: [Int]) -> List<Int> {
   claim is_rising(result)
   claim every number: Int {
-    result.has(number) == (0 <= number < item_count and not leavers.has(number))
+    result.has(number) == (0 <= number < item_count and not going.has(number))
   }
 
-  range_list(0, item_count).filter(index => not leavers.has(index))
+  range_list(0, item_count).filter(index => not going.has(index))
 }
 
 pub spec fn picked<T: Exact>(items: [T], picks: [Int]) -> List<T> {
@@ -460,6 +472,6 @@ pub spec fn picked<T: Exact>(items: [T], picks: [Int]) -> List<T> {
   picks.map(pick => items[pick])
 }
 
-pub spec fn has_none(picks: [Int], leavers: [Int]) -> Bool {
-  every pick in picks { not leavers.has(pick) }
+pub spec fn has_none(picks: [Int], left_out: [Int]) -> Bool {
+  every pick in picks { not left_out.has(pick) }
 }

@@ -22,7 +22,7 @@ pub fn Step.item(self) -> Int {
 // Lists all of a plan's steps. `numbers` has those of the remaining items and then the arrivals,
 // and `ranked` and `kept` have indexes into it.
 pub fn list(
-  is_leaving: [Bool],
+  is_going: [Bool],
   numbers: [Int],
   remaining_count: Size,
   ranked: Ranking,
@@ -31,45 +31,45 @@ pub fn list(
 ) -> List<Step> {
   proved require remaining_count <= numbers.size and is_rising(numbers)
   proved require numbers[..remaining_count]
-    == range_list(0, is_leaving.size).filter(item => not is_leaving[item])
-  proved require every at in remaining_count..numbers.size { numbers[at] >= is_leaving.size }
+    == range_list(0, is_going.size).filter(item => not is_going[item])
+  proved require every at in remaining_count..numbers.size { numbers[at] >= is_going.size }
   proved require ranked.ranks.size == numbers.size
   proved require is_rising(kept) and is_by_rank(kept, ranked.ranks)
   proved require every index in kept { 0 <= index < remaining_count }
   proved require sorted == renumbered(ranked.order, numbers)
-  claim carried_out(range_list(0, is_leaving.size), result) == some(sorted)
+  claim carried_out(range_list(0, is_going.size), result) == some(sorted)
   claim are_economical(result)
   claim every step in result {
     every index in kept { step.item() != numbers[index] }
   }
 
   remaining = numbers[..remaining_count]
-  prove every item in remaining { 0 <= item < is_leaving.size and not is_leaving[item] }
+  prove every item in remaining { 0 <= item < is_going.size and not is_going[item] }
   order = ranked.order.filter(index => index < remaining_count)
-  proof dropping_arrivals(ranked, numbers, remaining_count, is_leaving.size)
-  first = take_offs(is_leaving)
+  proof dropping_arrivals(ranked, numbers, remaining_count, is_going.size)
+  first = take_offs(is_going)
   second = moves(remaining, order, kept)
-  third = put_ins(sorted, is_leaving.size)
-  proof carrying_out_in_parts(range_list(0, is_leaving.size), first + second, third)
+  third = put_ins(sorted, is_going.size)
+  proof carrying_out_in_parts(range_list(0, is_going.size), first + second, third)
   first + second + third
 }
 
-// Takes off each leaver, from left to right.
-fn take_offs(is_leaving: [Bool]) -> List<Step> {
-  spec shelf = range_list(0, is_leaving.size)
+// Takes off each item that's going, from left to right.
+fn take_offs(is_going: [Bool]) -> List<Step> {
+  spec shelf = range_list(0, is_going.size)
 
-  claim carried_out(shelf, result) == some(shelf.filter(item => not is_leaving[item]))
+  claim carried_out(shelf, result) == some(shelf.filter(item => not is_going[item]))
   claim are_economical(result)
-  claim every step in result { is_leaving.get(step.item()) == true }
+  claim every step in result { is_going.get(step.item()) == true }
 
   var steps = List<Step>()
-  for item, leaves in is_leaving {
+  for item, goes in is_going {
     invariant carried_out(shelf, steps)
-      == some(shelf[..item].filter(x => not is_leaving[x]) + shelf[item..])
-    invariant shelf[..item].filter(x => not is_leaving[x]).size == item - steps.size
-    invariant every step in steps { step.item() < item and is_leaving.get(step.item()) == true }
+      == some(shelf[..item].filter(x => not is_going[x]) + shelf[item..])
+    invariant shelf[..item].filter(x => not is_going[x]).size == item - steps.size
+    invariant every step in steps { step.item() < item and is_going.get(step.item()) == true }
 
-    if leaves { steps.push(:take_off(item, item - steps.size)) }
+    if goes { steps.push(:take_off(item, item - steps.size)) }
   }
 
   steps

@@ -3,20 +3,20 @@
 
 part of chains
 
-// The task has the weights and the required items of the shelf without its leavers.
+// The task has the weights and the required items of the shelf without those that are going.
 spec fn is_task_for(
   task: search.Task,
   remaining: [Int],
   item_count: Int,
   weights: [Int]?,
   required: [Int],
-  leavers: [Int],
+  going: [Int],
 ) -> Bool {
   task.is_valid()
     and task.ranks.size == remaining.size
     and is_rising(remaining)
-    and (every number in remaining { 0 <= number < item_count and not leavers.has(number) })
-    and (every number in 0..item_count { leavers.has(number) or remaining.has(number) })
+    and (every number in remaining { 0 <= number < item_count and not going.has(number) })
+    and (every number in 0..item_count { going.has(number) or remaining.has(number) })
     and has_all(remaining, required)
     and (weights is none) == (task.weights is none)
     and every at, number in remaining {
@@ -47,12 +47,12 @@ proof fn renumbered_chain_is_allowed<T: Exact>(
   before: fn(T, T) -> Bool,
   weights: [Int]?,
   required: [Int],
-  leavers: [Int],
+  going: [Int],
   picks: [Int],
 ) {
-  require is_task_for(task, remaining, items.size, weights, required, leavers), task.allows(picks)
+  require is_task_for(task, remaining, items.size, weights, required, going), task.allows(picks)
   claim has_all(renumbered(picks, remaining), required)
-    and has_none(renumbered(picks, remaining), leavers)
+    and has_none(renumbered(picks, remaining), going)
   claim total(weights, renumbered(picks, remaining)) == task.total(picks)
   claim if has_ranks_for(task, remaining, items, before) {
     is_in_order(items, before, task.strict, renumbered(picks, remaining))
@@ -86,14 +86,14 @@ proof fn every_chain_is_renumbered<T: Exact>(
   before: fn(T, T) -> Bool,
   weights: [Int]?,
   required: [Int],
-  leavers: [Int],
+  going: [Int],
   other: [Int],
 ) {
-  require is_task_for(task, remaining, items.size, weights, required, leavers),
+  require is_task_for(task, remaining, items.size, weights, required, going),
     has_ranks_for(task, remaining, items, before)
   require is_in_order(items, before, task.strict, other),
     has_all(other, required),
-    has_none(other, leavers)
+    has_none(other, going)
   claim task.allows(indexes_in(remaining, other))
   claim renumbered(indexes_in(remaining, other), remaining) == other
 
@@ -120,10 +120,10 @@ proof fn renumbered_chain_is_best<T: Exact>(
   before: fn(T, T) -> Bool,
   weights: [Int]?,
   required: [Int],
-  leavers: [Int],
+  going: [Int],
   kept: [Int],
 ) {
-  require is_task_for(task, remaining, items.size, weights, required, leavers),
+  require is_task_for(task, remaining, items.size, weights, required, going),
     has_ranks_for(task, remaining, items, before)
   require task.allows(kept)
   require every picks: List<Int> {
@@ -139,12 +139,12 @@ proof fn renumbered_chain_is_best<T: Exact>(
   claim every other: List<Int> {
     if is_in_order(items, before, task.strict, other)
         and has_all(other, required)
-        and has_none(other, leavers) {
+        and has_none(other, going) {
       is_as_good(weights, renumbered(kept, remaining), other)
     }
   } by {
     picks = indexes_in(remaining, other)
-    every_chain_is_renumbered(task, remaining, items, before, weights, required, leavers, other)
+    every_chain_is_renumbered(task, remaining, items, before, weights, required, going, other)
     totals_agree(task, remaining, weights, picks)
     prove task.is_no_better(picks, task.total(kept), kept.size)
     if task.total(picks) == task.total(kept) and picks.size == kept.size {
@@ -160,40 +160,40 @@ proof fn renumbered_conflict_is_first<T: Exact>(
   before: fn(T, T) -> Bool,
   weights: [Int]?,
   required: [Int],
-  leavers: [Int],
+  going: [Int],
   first: Int,
   second: Int,
 ) {
-  require is_task_for(task, remaining, items.size, weights, required, leavers),
+  require is_task_for(task, remaining, items.size, weights, required, going),
     has_ranks_for(task, remaining, items, before)
   require task.is_first_conflict(first, second)
   claim is_first_conflict(items, before, task.strict, required, remaining[first], remaining[second])
 }
 
-proof fn unmarked_are_remaining(is_leaving: [Bool], leavers: [Int]) {
-  require every index, leaves in is_leaving { leaves == leavers.has(index) }
-  claim range_list(0, is_leaving.size).filter(index => not is_leaving[index])
-    == remaining_numbers(is_leaving.size, leavers)
+proof fn unmarked_are_remaining(is_going: [Bool], going: [Int]) {
+  require every index, goes in is_going { goes == going.has(index) }
+  claim range_list(0, is_going.size).filter(index => not is_going[index])
+    == remaining_numbers(is_going.size, going)
 }
 
-proof fn required_items_remain(is_leaving: [Bool], remaining: [Int], required: [Int]) {
-  require remaining == range_list(0, is_leaving.size).filter(index => not is_leaving[index])
-  require every index in required { 0 <= index < is_leaving.size and not is_leaving[index] }
+proof fn required_items_remain(is_going: [Bool], remaining: [Int], required: [Int]) {
+  require remaining == range_list(0, is_going.size).filter(index => not is_going[index])
+  require every index in required { 0 <= index < is_going.size and not is_going[index] }
   claim has_all(remaining, required)
 
-  prove every index in required { range_list(0, is_leaving.size)[index] == index }
+  prove every index in required { range_list(0, is_going.size)[index] == index }
 }
 
-proof fn numbers_are_those_present(numbers: [Int], count: Int, leavers: [Int], arrival_count: Int) {
-  require count >= 0, arrival_count >= 0, every leaver in leavers { leaver < count }
-  require numbers == remaining_numbers(count, leavers) + range_list(count, count + arrival_count)
+proof fn numbers_are_those_present(numbers: [Int], count: Int, going: [Int], arrival_count: Int) {
+  require count >= 0, arrival_count >= 0, every number in going { number < count }
+  require numbers == remaining_numbers(count, going) + range_list(count, count + arrival_count)
   claim is_rising(numbers)
   claim every item: Int {
-    numbers.has(item) == (0 <= item < count + arrival_count and not leavers.has(item))
+    numbers.has(item) == (0 <= item < count + arrival_count and not going.has(item))
   }
 
   prove every item in count..count + arrival_count {
-    numbers[remaining_numbers(count, leavers).size + item - count] == item
+    numbers[remaining_numbers(count, going).size + item - count] == item
   }
 }
 
