@@ -10,10 +10,10 @@ must only panic explicitly
 part plan, proofs/odd_items, proofs/plan
 
 import ./index_lists { is_rising, lists_each_index, renumbered }
+import ./lineups { Lineup }
 import ./patience { are_disjoint, cover }
 import ./ranking {
-  Ranking, agree, agree_nearby, are_ranks, are_ranks_of, goes_wrong_at, has_exposed_nan, is_by_rank,
-  is_chain,
+  Ranking, agree, agree_nearby, are_ranks_of, goes_wrong_at, has_exposed_nan, is_chain,
 }
 import ./search { ends_no_later, weight_at }
 import ./steps { are_economical, carried_out }

@@ -176,73 +176,39 @@ pub fn plan<T>(
       and every item in [first, second] { 0 <= item < all.size and not going.has(item) }
   }
 
+  // Check the arguments, in the order that their failures are reported.
   check_weight_count(weights, items.size)
   is_required = mark(required, items.size)
   is_leaver = mark_leavers(leavers, is_required)
   check_labels(before, lowest, highest)
 
+  // Decide what's going, and line up everything else.
   is_going = mark_going(is_leaver, items, before, is_required, lowest, highest)
-  prove every index, goes in is_going { goes == going.has(index) }
-  prove every index in required { not going.has(index) }
+  lineup = Lineup.new(is_going, arrivals.size)
+  proof lineup_has_all_that_stays(lineup, items, arrivals, required, going)
 
-  // The other modules only see the remaining items followed by the arrivals, so their indexes have
-  // to be looked up in `numbers`.
-  remaining = unmarked(is_going)
-  numbers = remaining + List.filled_by(arrivals.size, index => items.size + index)
-  proof required_items_remain(is_going, remaining, required)
-  proof unmarked_are_remaining(is_going, going)
-  prove remaining == remaining_numbers(items.size, going)
-  proof numbers_are_those_present(numbers, items.size, going, arrivals.size)
-  prove every at, number in numbers {
-    0 <= number < all.size and identical(compared[at], all[number])
-  }
+  // Sort the lineup.
+  ranked = rank_lineup(lineup, items, arrivals, before)
+  proof order_carries_over(lineup, ranked, all, compared, before)
 
-  ranked = rank_present(items, remaining, arrivals, numbers, before)
-
-  remaining_weights = weights.map(given => remaining.map(number => given[number]))
-  remaining_required = remaining.map(number => is_required[number])
-  task = search.Task {
-    ranks: ranked.ranks[..remaining.size],
-    rank_count: numbers.size,
-    weights: remaining_weights,
-    is_required: remaining_required,
-    strict,
-  }
-
-  prove is_task_for(task, remaining, items.size, weights, required, going)
-  prove if is_valid_order { has_ranks_for(task, remaining, items, before) }
-  search.Found { kept, weight } = search.best_chain(task) catch Conflict { first, second } {
-    proof if is_valid_order {
-      renumbered_conflict_is_first(
-        task, remaining, items, before, weights, required, going, first, second,
-      )
-    }
-
-    fail Conflict { first: number_at(first, remaining), second: number_at(second, remaining) }
-  }
-
-  kept_numbers = renumber(kept, remaining)
-  proof renumbered_chain_is_allowed(task, remaining, items, before, weights, required, going, kept)
-  prove has_all(kept_numbers, required)
-  proof if is_valid_order {
-    renumbered_chain_is_best(task, remaining, items, before, weights, required, going, kept)
-  }
-
-  sorted = renumber(ranked.order, numbers)
-  proof renumbered_order_has_each_item(ranked.order, numbers)
-  prove if is_valid_order { is_stably_sorted(all, before, sorted) } by {
-    renumbered_order_is_sorted(ranked, numbers, compared, all, before)
-  }
-
+  // Choose the items to keep.
+  spec task = task_for(lineup, ranked, weights, is_required, strict)
+  proof task_matches_the_shelf(
+    lineup, ranked, items, compared, before, weights, required, is_required, going, strict,
+  )
+  search.Found { kept, weight } = best_of_remaining(lineup, ranked, weights, is_required, strict)
+  proof chain_carries_over(task, lineup, items, before, weights, required, going, kept)
   proof odd_items_spoil_no_plan(
-    items, all, compared, before, numbers, remaining, going, ranked, strict, kept,
+    items, all, compared, before, lineup.numbers, lineup.remaining, going, ranked, strict, kept,
   )
 
+  // Go back to the caller's numbers, and work out the steps.
+  sorted = lineup.numbers_at(ranked.order)
   Plan {
-    kept: kept_numbers,
+    kept: lineup.numbers_at(kept),
     weight,
     sorted,
-    steps: steps.list(is_going, numbers, remaining.size, ranked, kept, sorted),
+    steps: steps.list(lineup, ranked, kept, sorted),
   }
 }
 
@@ -324,30 +290,12 @@ fn mark_going<T>(
 // that each sort before the other count as equal instead.
 fn is_below<T>(a: T, b: T, before: fn(T, T) -> Bool) -> Bool { before(a, b) and not before(b, a) }
 
-fn unmarked(marks: [Bool]) -> List<Int> {
-  claim result == range_list(0, marks.size).filter(index => not marks[index])
-  claim every index in result { 0 <= index < marks.size }
-
-  var indexes = List<Int>()
-  for index, is_marked in marks {
-    if not is_marked { indexes.push(index) }
-  }
-
-  indexes
-}
-
-// Ranks the remaining items followed by the arrivals, without copying any.
-fn rank_present<T>(
-  items: [T],
-  remaining: [Int],
-  arrivals: [T],
-  numbers: [Int],
-  before: fn(T, T) -> Bool,
-) -> Ranking fails BadComparison {
-  require every number in remaining { 0 <= number < items.size }
-  require numbers.size == remaining.size + arrivals.size
-  proved require is_rising(numbers)
-  spec compared = picked(items, remaining) + arrivals
+// Ranks the items of the lineup, without copying any.
+fn rank_lineup<T>(lineup: Lineup, items: [T], arrivals: [T], before: fn(T, T) -> Bool) -> Ranking
+    fails BadComparison {
+  require lineup.is_going.size == items.size
+  proved require lineup.numbers.size == lineup.remaining.size + arrivals.size
+  spec compared = picked(items, lineup.remaining) + arrivals
 
   claim if is_strict_weak_order(compared, before) {
     succeeds and are_ranks_of(result.ranks, compared, before)
@@ -356,32 +304,35 @@ fn rank_present<T>(
   claim if has_exposed_nan(compared, before) { fails }
   claim if succeeds { agree_nearby(compared, before, result) }
   claim if fails BadComparison { first, second } {
-    first != second and numbers.has(first) and numbers.has(second)
+    first != second and lineup.numbers.has(first) and lineup.numbers.has(second)
   }
 
-  claim if succeeds { result.ranks.size == numbers.size }
+  claim if succeeds { result.ranks.size == lineup.numbers.size }
 
-  var present = List<read T>()
-  for at, number in remaining {
-    invariant identical(present, compared[..at])
+  var borrowed = List<read T>()
+  for at, number in lineup.remaining {
+    invariant identical(borrowed, compared[..at])
 
-    present.push(items[number])
+    borrowed.push(items[number])
   }
 
   for at, arrival in arrivals {
-    invariant identical(present, compared[..remaining.size + at])
+    invariant identical(borrowed, compared[..lineup.remaining.size + at])
 
-    present.push(arrival)
+    borrowed.push(arrival)
   }
 
-  prove identical(present, compared)
-  rank_numbered(present, numbers, before)
+  prove identical(borrowed, compared)
+  rank_or_blame_by_number(borrowed, lineup, before)
 }
 
-// Ranks the items as `best` does, but names them by these numbers if it fails.
-fn rank_numbered<T>(items: [T], numbers: [Int], before: fn(T, T) -> Bool) -> Ranking
+// Ranks the items as `best` does, but a refusal names its two by their numbers. It's apart from
+// `rank_lineup` so that its claim can be about the very list that's sorted.
+fn rank_or_blame_by_number<T>(items: [T], lineup: Lineup, before: fn(T, T) -> Bool) -> Ranking
     fails BadComparison {
-  require numbers.size == items.size
+  proved require lineup.numbers.size == items.size
+  spec numbers = lineup.numbers
+
   claim if succeeds { result.ranks.size == items.size }
   claim if fails BadComparison { first, second } {
     any i in 0..numbers.size {
@@ -392,22 +343,55 @@ fn rank_numbered<T>(items: [T], numbers: [Int], before: fn(T, T) -> Bool) -> Ran
   }
 
   ranking.rank(items, before) catch BadComparison { first, second } {
-    fail BadComparison { first: number_at(first, numbers), second: number_at(second, numbers) }
+    fail BadComparison { first: lineup.number_at(first), second: lineup.number_at(second) }
   }
 }
 
-fn renumber(indexes: [Int], numbers: [Int]) -> List<Int> {
-  proved require every index in indexes { 0 <= index < numbers.size }
-  claim result == renumbered(indexes, numbers)
+// Finds the best chain of the remaining items, as indexes into the lineup. A conflict names its two
+// by their numbers.
+fn best_of_remaining(
+  lineup: Lineup,
+  ranked: Ranking,
+  weights: [Int]?,
+  is_required: [Bool],
+  strict: Bool,
+) -> search.Found fails Conflict {
+  proved require ranked.ranks.size == lineup.numbers.size
+  proved require is_required.size == lineup.is_going.size
+  proved require weights is none or weights?.size == lineup.is_going.size
+  spec task = task_for(lineup, ranked, weights, is_required, strict)
 
-  indexes.map(index => numbers[index])
-}
+  claim if succeeds {
+    is_best_for(task, result.kept) and result.weight == task.total(result.kept)
+  }
 
-// An importer's check can't use claims to remove a guard in generic code, so this stands apart.
-fn number_at(index: Int, numbers: [Int]) -> Int {
-  proved require 0 <= index < numbers.size
+  // The lemmas about `task` mention the comparison, so this is for one that has effects.
+  claim if succeeds {
+    every number in lineup.remaining {
+      if is_required[number] { renumbered(result.kept, lineup.numbers).has(number) }
+    }
+  }
 
-  numbers[index]
+  claim if fails Conflict { first, second } {
+    any i, a in lineup.remaining {
+      any j, b in lineup.remaining { a == first and b == second and task.is_first_conflict(i, j) }
+    }
+  }
+
+  remaining_weights = weights.map(given => lineup.remaining.map(number => given[number]))
+  remaining_required = lineup.remaining.map(number => is_required[number])
+  remaining_task = search.Task {
+    ranks: ranked.ranks[..lineup.remaining.size],
+    rank_count: lineup.numbers.size,
+    weights: remaining_weights,
+    is_required: remaining_required,
+    strict,
+  }
+
+  prove identical(remaining_task, task)
+  search.best_chain(remaining_task) catch Conflict { first, second } {
+    fail Conflict { first: lineup.number_at(first), second: lineup.number_at(second) }
+  }
 }
 
 // Two items are equal if the answer is the same both ways: no under <, and yes under <=.

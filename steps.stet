@@ -3,6 +3,7 @@
 part proofs/steps
 
 import ./index_lists { is_rising, lists_each_index, renumbered, rising_indexes_are_in_place }
+import ./lineups { Lineup }
 import ./positions { Positions }
 import ./ranking { Ranking, is_by_rank }
 
@@ -19,34 +20,22 @@ pub fn Step.item(self) -> Int {
   }
 }
 
-// Lists all of a plan's steps. `numbers` has those of the remaining items and then the arrivals,
-// and `ranked` and `kept` have indexes into it.
-pub fn list(
-  is_going: [Bool],
-  numbers: [Int],
-  remaining_count: Size,
-  ranked: Ranking,
-  kept: [Int],
-  sorted: [Int],
-) -> List<Step> {
-  proved require remaining_count <= numbers.size and is_rising(numbers)
-  proved require numbers[..remaining_count]
-    == range_list(0, is_going.size).filter(item => not is_going[item])
-  proved require every at in remaining_count..numbers.size { numbers[at] >= is_going.size }
-  proved require ranked.ranks.size == numbers.size
+// Lists all of a plan's steps. `ranked` and `kept` have indexes into the lineup.
+pub fn list(lineup: Lineup, ranked: Ranking, kept: [Int], sorted: [Int]) -> List<Step> {
+  proved require ranked.ranks.size == lineup.numbers.size
   proved require is_rising(kept) and is_by_rank(kept, ranked.ranks)
-  proved require every index in kept { 0 <= index < remaining_count }
-  proved require sorted == renumbered(ranked.order, numbers)
-  claim carried_out(range_list(0, is_going.size), result) == some(sorted)
+  proved require every index in kept { 0 <= index < lineup.remaining.size }
+  proved require sorted == renumbered(ranked.order, lineup.numbers)
+  claim carried_out(range_list(0, lineup.is_going.size), result) == some(sorted)
   claim are_economical(result)
   claim every step in result {
-    every index in kept { step.item() != numbers[index] }
+    every index in kept { step.item() != lineup.numbers[index] }
   }
 
-  remaining = numbers[..remaining_count]
+  Lineup { is_going, remaining, numbers } = lineup
   prove every item in remaining { 0 <= item < is_going.size and not is_going[item] }
-  order = ranked.order.filter(index => index < remaining_count)
-  proof dropping_arrivals(ranked, numbers, remaining_count, is_going.size)
+  order = ranked.order.filter(index => index < remaining.size)
+  proof dropping_arrivals(ranked, numbers, remaining.size, is_going.size)
   first = take_offs(is_going)
   second = moves(remaining, order, kept)
   third = put_ins(sorted, is_going.size)

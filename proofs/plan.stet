@@ -3,6 +3,36 @@
 
 part of chains
 
+// The task that `best_of_remaining` gives to the search.
+spec fn task_for(
+  lineup: Lineup,
+  ranked: Ranking,
+  weights: [Int]?,
+  is_required: [Bool],
+  strict: Bool,
+) -> search.Task {
+  search.Task {
+    ranks: ranked.ranks.first_items(lineup.remaining.size),
+    rank_count: lineup.numbers.size,
+    weights: weights.map(given => lineup.remaining.map(number => given.get(number) else 0)),
+    is_required: lineup.remaining.map(number => is_required.get(number) else false),
+    strict,
+  }
+}
+
+// What the search claims of the chain that it finds.
+spec fn is_best_for(task: search.Task, kept: [Int]) -> Bool {
+  task.allows(kept)
+    and (every picks: List<Int> {
+      if task.allows(picks) { task.is_no_better(picks, task.total(kept), kept.size) }
+    })
+    and every picks: List<Int> {
+      if task.allows(picks) and task.total(picks) == task.total(kept) and picks.size == kept.size {
+        ends_no_later(kept, picks)
+      }
+    }
+}
+
 // The task has the weights and the required items of the shelf without those that are going.
 spec fn is_task_for(
   task: search.Task,
@@ -125,17 +155,7 @@ proof fn renumbered_chain_is_best<T: Exact>(
 ) {
   require is_task_for(task, remaining, items.size, weights, required, going),
     has_ranks_for(task, remaining, items, before)
-  require task.allows(kept)
-  require every picks: List<Int> {
-    if task.allows(picks) { task.is_no_better(picks, task.total(kept), kept.size) }
-  }
-
-  require every picks: List<Int> {
-    if task.allows(picks) and task.total(picks) == task.total(kept) and picks.size == kept.size {
-      ends_no_later(kept, picks)
-    }
-  }
-
+  require is_best_for(task, kept)
   claim every other: List<Int> {
     if is_in_order(items, before, task.strict, other)
         and has_all(other, required)
@@ -176,15 +196,7 @@ proof fn unmarked_are_remaining(is_going: [Bool], going: [Int]) {
     == remaining_numbers(is_going.size, going)
 }
 
-proof fn required_items_remain(is_going: [Bool], remaining: [Int], required: [Int]) {
-  require remaining == range_list(0, is_going.size).filter(index => not is_going[index])
-  require every index in required { 0 <= index < is_going.size and not is_going[index] }
-  claim has_all(remaining, required)
-
-  prove every index in required { range_list(0, is_going.size)[index] == index }
-}
-
-proof fn numbers_are_those_present(numbers: [Int], count: Int, going: [Int], arrival_count: Int) {
+proof fn numbers_are_those_that_stay(numbers: [Int], count: Int, going: [Int], arrival_count: Int) {
   require count >= 0, arrival_count >= 0, every number in going { number < count }
   require numbers == remaining_numbers(count, going) + range_list(count, count + arrival_count)
   claim is_rising(numbers)
@@ -197,24 +209,129 @@ proof fn numbers_are_those_present(numbers: [Int], count: Int, going: [Int], arr
   }
 }
 
-proof fn renumbered_order_has_each_item(order: [Int], numbers: [Int]) {
-  require lists_each_index(order, numbers.size), is_rising(numbers)
-  claim renumbered(order, numbers).all_distinct(item => item)
-  claim every item: Int { renumbered(order, numbers).has(item) == numbers.has(item) }
-}
-
-proof fn renumbered_order_is_sorted<T: Exact>(
-  ranked: Ranking,
-  numbers: [Int],
-  compared: [T],
-  all: [T],
-  before: fn(T, T) -> Bool,
+// The lineup has the shelf items that aren't going, and then the arrivals.
+proof fn lineup_has_all_that_stays<T: Exact>(
+  lineup: Lineup,
+  items: [T],
+  arrivals: [T],
+  required: [Int],
+  going: [Int],
 ) {
-  require is_rising(numbers)
-  require compared.size == numbers.size, are_ranks_of(ranked.ranks, compared, before)
-  require every at, number in numbers {
+  require lineup.is_going.size == items.size
+  require lineup.numbers.size == lineup.remaining.size + arrivals.size
+  require every index, goes in lineup.is_going { goes == going.has(index) }
+  require every number in going { number < items.size }
+  require every index in required { 0 <= index < items.size and not going.has(index) }
+
+  spec all = items + arrivals
+  spec compared = picked(items, lineup.remaining) + arrivals
+
+  claim lineup.remaining == remaining_numbers(items.size, going)
+  claim has_all(lineup.remaining, required)
+  claim every item: Int {
+    lineup.numbers.has(item) == (0 <= item < all.size and not going.has(item))
+  }
+
+  claim every at, number in lineup.numbers {
     0 <= number < all.size and identical(compared[at], all[number])
   }
 
-  claim is_stably_sorted(all, before, renumbered(ranked.order, numbers))
+  unmarked_are_remaining(lineup.is_going, going)
+  numbers_are_those_that_stay(lineup.numbers, items.size, going, arrivals.size)
+}
+
+// The final order has each item of the lineup once, and is sorted if the ranks are right.
+proof fn order_carries_over<T: Exact>(
+  lineup: Lineup,
+  ranked: Ranking,
+  all: [T],
+  compared: [T],
+  before: fn(T, T) -> Bool,
+) {
+  require ranked.ranks.size == lineup.numbers.size, compared.size == lineup.numbers.size
+  require every at, number in lineup.numbers {
+    0 <= number < all.size and identical(compared[at], all[number])
+  }
+
+  spec sorted = renumbered(ranked.order, lineup.numbers)
+  claim sorted.all_distinct(item => item)
+  claim every item: Int { sorted.has(item) == lineup.numbers.has(item) }
+  claim if are_ranks_of(ranked.ranks, compared, before) { is_stably_sorted(all, before, sorted) }
+}
+
+// The search is asked about the remaining items, so its first conflict is the shelf's.
+proof fn task_matches_the_shelf<T: Exact>(
+  lineup: Lineup,
+  ranked: Ranking,
+  items: [T],
+  compared: [T],
+  before: fn(T, T) -> Bool,
+  weights: [Int]?,
+  required: [Int],
+  is_required: [Bool],
+  going: [Int],
+  strict: Bool,
+) {
+  spec remaining = lineup.remaining
+  spec task = task_for(lineup, ranked, weights, is_required, strict)
+
+  require ranked.ranks.size == lineup.numbers.size, compared.size == lineup.numbers.size
+  require remaining == remaining_numbers(items.size, going), has_all(remaining, required)
+  require every at, number in remaining { identical(compared[at], items[number]) }
+  require weights is none or weights?.size == items.size
+  require is_required.size == items.size,
+    every index, stays in is_required { stays == required.has(index) }
+
+  claim is_task_for(task, remaining, items.size, weights, required, going)
+  claim if are_ranks_of(ranked.ranks, compared, before) {
+    has_ranks_for(task, remaining, items, before)
+  }
+
+  claim every i, first in remaining {
+    every j, second in remaining {
+      if has_ranks_for(task, remaining, items, before) and task.is_first_conflict(i, j) {
+        is_first_conflict(items, before, strict, required, first, second)
+      }
+    }
+  } by {
+    renumbered_conflict_is_first(task, remaining, items, before, weights, required, going, i, j)
+  }
+}
+
+// The search's chain has the required items and none that are going, and is the best if the ranks
+// are right.
+proof fn chain_carries_over<T: Exact>(
+  task: search.Task,
+  lineup: Lineup,
+  items: [T],
+  before: fn(T, T) -> Bool,
+  weights: [Int]?,
+  required: [Int],
+  going: [Int],
+  kept: [Int],
+) {
+  spec remaining = lineup.remaining
+  spec numbers = renumbered(kept, lineup.numbers)
+
+  require is_task_for(task, remaining, items.size, weights, required, going),
+    is_best_for(task, kept)
+
+  claim numbers == renumbered(kept, remaining)
+  claim has_all(numbers, required) and has_none(numbers, going)
+  claim total(weights, numbers) == task.total(kept)
+  claim if has_ranks_for(task, remaining, items, before) {
+    is_in_order(items, before, task.strict, numbers) and every other: List<Int> {
+      if is_in_order(items, before, task.strict, other)
+          and has_all(other, required)
+          and has_none(other, going) {
+        is_as_good(weights, numbers, other)
+      }
+    }
+  }
+
+  prove numbers == renumbered(kept, remaining)
+  renumbered_chain_is_allowed(task, remaining, items, before, weights, required, going, kept)
+  if has_ranks_for(task, remaining, items, before) {
+    renumbered_chain_is_best(task, remaining, items, before, weights, required, going, kept)
+  }
 }
