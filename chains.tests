@@ -1,4 +1,4 @@
-fn less(a: Int, b: Int) -> Bool { a < b }
+import ./tests/helpers { less, nan }
 
 test "the kept items needn't be adjacent" {
   expect best([10, 80, 20, 30, 5, 40], less).kept == [0, 2, 3, 5]
@@ -26,14 +26,13 @@ test "a comparison that isn't strict is refused" {
 }
 
 test "a NaN doesn't hide that the numbers around it are out of order" {
-  readings = [3.0, 0.0 / 0.0, 1.0, 2.0]
+  readings = [3.0, nan, 1.0, 2.0]
   expect best(readings, (a, b) => a < b) fails BadComparison { .. }
   expect best(readings, (a, b) => a < b, required: [0, 2]) fails BadComparison { .. }
   expect piles(readings, (a, b) => a < b) fails BadComparison { .. }
 }
 
 test "a refusal names a NaN, or two numbers that a NaN has tied together" {
-  nan = 0.0 / 0.0
   readings = each([3.0, nan, 1.0], [1.0, nan, 3.0], [1.0, 2.0, nan])
   expect best(readings, (a, b) => a < b) fails BadComparison { first: 0, second: 2 }
   expect piles(readings, (a, b) => a < b) fails BadComparison { first: 0, second: 2 }

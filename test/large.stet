@@ -3,13 +3,7 @@
 
 import chains { BadComparison, Chain, Plan }
 import random
-
-fn less(a: Int, b: Int) -> Bool { a < b }
-
-fn counted_less(a: Int, b: Int, edit calls: Int) -> Bool {
-  calls += 1
-  a < b
-}
+import ../tests/helpers { by_parts, counted_less, indexes, less, most_comparisons_if_long, nan }
 
 fn check(is_true: Bool, what: Str) {
   if not is_true { panic("wrong answer: {what}") }
@@ -26,7 +20,7 @@ fn check_directions(items: [Int], chain: Chain) {
 
   shelf.extend(chain.kept[placed..])
   check(chain.kept.is_sorted(), "the kept items are a subsequence")
-  check(shelf == List.filled_by(items.size, i => i).sorted_by(i => items[i]), "the shelf is sorted")
+  check(shelf == indexes(items.size).sorted_by(i => items[i]), "the shelf is sorted")
 }
 
 fn try_list(name: Str, items: [Int]) {
@@ -43,7 +37,7 @@ fn try_list(name: Str, items: [Int]) {
   weights = List.filled_by(items.size, i => Int.max_value() - i % 1000)
   var comparisons = 0
   heaviest = chains.best(items, (a, b) => counted_less(a, b, edit comparisons), weights)
-  check(comparisons <= 3 * items.size * items.size.bit_width(), "it compares O(n log n) times")
+  check(comparisons <= most_comparisons_if_long(items.size), "it compares O(n log n) times")
 
   // Requiring half of the best chain can't change its weight.
   required = heaviest.kept.filter(index => index % 2 == 0)
@@ -84,7 +78,7 @@ fn put_at(edit rows: List<List<Int>>, position: Int, item: Int) {
 
 // Carries out the steps, and returns the shelf that they leave.
 fn carry_out(size: Size, work: Plan) -> List<Int> {
-  var rows = List.filled_by(size, i => i).chunks(row_size).map(row => copy row)
+  var rows = indexes(size).chunks(row_size).map(row => copy row)
   for step in work.steps {
     match step {
       :take_off(item, from) => check(take_from(edit rows, from) == item, "a leaver is in its place")
@@ -113,10 +107,10 @@ fn try_plan(name: Str, items: [Int]) {
   )
   Console.print("{name}: plan took {Clock.monotonic() - start} for {work.steps.size} steps")
 
-  present = List.filled_by(items.size, i => i).filter(i => i % 10 != 0 or i / 10 >= leavers.size)
+  present = indexes(items.size).filter(i => i % 10 != 0 or i / 10 >= leavers.size)
   check(work.sorted == present.sorted_by(i => items[i]), "the final order is sorted")
   check(carry_out(size, work) == work.sorted, "the steps give the final order")
-  check(comparisons <= 3 * items.size * items.size.bit_width(), "it compares O(n log n) times")
+  check(comparisons <= most_comparisons_if_long(items.size), "it compares O(n log n) times")
 }
 
 fn try_moving_everything(size: Size) {
@@ -148,18 +142,11 @@ fn try_range(size: Size) {
   check(carry_out(size, work) == work.sorted, "the steps give the final order")
 }
 
-// Books are (class, copy), and are compared a part at a time.
-fn by_parts(a: (F64, Int), b: (F64, Int)) -> Bool {
-  if a.0 < b.0 { return true }
-  if b.0 < a.0 { return false }
-  a.1 < b.1
-}
-
 // The upper half of the classes stands ahead of the lower half, with a NaN between the two.
 fn try_one_nan(size: Size) {
   half = size / 2
   var books = List.filled_by(size, i => (F64(if i < half { i + half + 1 } else { i - half }), i))
-  books[half].0 = 0.0 / 0.0
+  books[half].0 = nan
 
   var refusals = List<BadComparison>()
   start = Clock.monotonic()
@@ -179,7 +166,7 @@ fn main() {
   }
 
   var rng = random.new(1)
-  try_list("rising", List.filled_by(size, i => i))
+  try_list("rising", indexes(size))
   try_list("falling", List.filled_by(size, i => -i))
   try_list("equal", List.filled(size, 7))
   try_list("1% astray", List.filled_by(size, i => if rng.below(100) == 0 {

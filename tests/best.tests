@@ -1,9 +1,8 @@
 // Compares `best` with a model that tries every subsequence.
 
 import chains { Chain }
+import ./helpers { Value, indexes }
 
-// With so few values, most lists have ties.
-type Value = Int where 0 <= it <= 6
 type Shelf = List<Value> where it.size <= 9
 
 fn is_in_order(values: [Value], strict: Bool) -> Bool {
@@ -14,8 +13,7 @@ fn is_in_order(values: [Value], strict: Bool) -> Bool {
 
 // Every subsequence's indexes. Those that end sooner come first.
 fn subsequences(size: Size) -> List<List<Int>> {
-  indexes = List.filled_by(size, i => i)
-  List.filled_by(1 << size, mask => indexes.filter(i => (mask >> i) % 2 == 1))
+  List.filled_by(1 << size, mask => indexes(size).filter(i => (mask >> i) % 2 == 1))
 }
 
 // Weights go below zero, and often tie.
@@ -45,17 +43,9 @@ test "it keeps the longest chain" (shelf: Shelf, strict: Bool) {
   expect chain.weight == chain.kept.size
 }
 
-test "it keeps the heaviest chain" (books: Books, strict: Bool) {
-  weights = books.map(book => Int(book.weight))
-  chain = chains.best(books, (a, b) => a.value < b.value, weights: weights, strict: strict)
-  expect chain.kept == model_best(books.map(book => book.value), weights, [], strict)
-  expect chain.weight == chain.kept.sum(i => weights[i])
-  expect reshelve(books.size, chain) == chain.sorted
-}
-
 // Walks along the required items from the front, until two neighbors are out of order.
 fn model_conflict(shelf: [Value], required: [Int], strict: Bool) -> chains.Conflict? {
-  staying = List.filled_by(shelf.size, i => i).filter(i => required.has(i))
+  staying = indexes(shelf.size).filter(i => required.has(i))
   for at in 1..staying.size {
     (first, second) = (staying[at - 1], staying[at])
     if not is_in_order([shelf[first], shelf[second]], strict) {
@@ -66,11 +56,12 @@ fn model_conflict(shelf: [Value], required: [Int], strict: Bool) -> chains.Confl
   none
 }
 
-fn check_against_model(shelf: [Value], weights: [Int], required: [Int], strict: Bool) {
+fn check_against_model(books: [Book], required: [Int], strict: Bool) {
+  (shelf, weights) = (books.map(book => book.value), books.map(book => Int(book.weight)))
   expected = model_best(shelf, weights, required, strict)
   chain = chains.best(
-    shelf,
-    (a, b) => a < b,
+    books,
+    (a, b) => a.value < b.value,
     weights,
     required,
     strict,
@@ -87,6 +78,10 @@ fn check_against_model(shelf: [Value], weights: [Int], required: [Int], strict: 
   expect reshelve(shelf.size, chain) == chain.sorted
 }
 
+test "it keeps the heaviest chain" (books: Books, strict: Bool) {
+  check_against_model(books, [], strict)
+}
+
 type Picks = List<u8> where it.size <= 3
 
 test "it keeps the best chain that has the required items" (
@@ -95,26 +90,21 @@ test "it keeps the best chain that has the required items" (
   strict: Bool,
 ) {
   required = if books.is_empty() { List<Int>() } else { picks.map(pick => Int(pick) % books.size) }
-  check_against_model(
-    books.map(book => book.value),
-    books.map(book => Int(book.weight)),
-    required,
-    strict,
-  )
+  check_against_model(books, required, strict)
 }
 
 test "it agrees with the model on every list of four, whichever items are required" {
   strict = each(false, true)
   weights = each([1, 1, 1, 1], [2, -1, 0, 1], [-1, 1, 3, -2])
   for digits in 0..81 {
-    shelf = [1, 3, 9, 27].map(place => Value(digits / place % 3))
-    for required in subsequences(4) { check_against_model(shelf, weights, required, strict) }
+    books = indexes(4).map(at => Book { value: digits / 3.pow(at) % 3, weight: weights[at] })
+    for required in subsequences(4) { check_against_model(books, required, strict) }
   }
 }
 
 // Does what a librarian would: takes the strays off the shelf, and puts each one back as directed.
 fn reshelve(size: Size, chain: Chain) -> List<Int> {
-  var shelf = List.filled_by(size, i => i)
+  var shelf = indexes(size)
   shelf.retain(index => not chain.strays.any(stray => stray.index == index))
   for stray in chain.strays {
     at = if chain.kept.get(stray.gap) is some(next) {
@@ -132,7 +122,7 @@ fn reshelve(size: Size, chain: Chain) -> List<Int> {
 test "following the directions sorts the shelf" (shelf: List<Value>, strict: Bool) {
   chain = chains.best(shelf, (a, b) => a < b, strict: strict)
   expect chain.kept.size + chain.strays.size == shelf.size
-  expect chain.sorted == List.filled_by(shelf.size, i => i).sorted_by(i => shelf[i])
+  expect chain.sorted == indexes(shelf.size).sorted_by(i => shelf[i])
   expect reshelve(shelf.size, chain) == chain.sorted
 }
 
@@ -147,5 +137,5 @@ test "a nonsensical comparison loses no item" (shelf: List<Value>, answers: u64)
 
   expect chain.kept.size + chain.strays.size == shelf.size
   expect reshelve(shelf.size, chain) == chain.sorted
-  expect chain.sorted.sorted() == List.filled_by(shelf.size, i => i)
+  expect chain.sorted.sorted() == indexes(shelf.size)
 }

@@ -3,8 +3,7 @@
 
 import chains { BadComparison }
 import random
-
-fn indexes(size: Size) -> List<Int> { List.filled_by(size, i => i) }
+import ./helpers { counted_less, indexes, most_comparisons, nan }
 
 fn shuffled(size: Size, edit rng: random.Rng) -> List<Int> {
   var items = indexes(size)
@@ -69,8 +68,6 @@ fn check_readings(readings: [F64], strict: Bool) {
   }
 }
 
-const nan = 0.0 / 0.0
-
 test "a NaN is refused wherever it stands in a short list" {
   size = each(0..=6)
   for digits in 0..4.pow(size) {
@@ -108,9 +105,6 @@ test "a comparison that sometimes lies loses no item" (seed: u64, strict: Bool) 
   expect piles.flatten().sorted() == indexes(items.size)
 }
 
-// The limit that README.md gives. A bit width is log2 rounded down, plus one.
-fn most_comparisons(size: Size) -> Int { 3 * size * size.bit_width() + 4 * size }
-
 // Neither call may ask more than a sort does, two questions about each pair of sorted neighbors,
 // three to cross-check each item, and four to check it against those two and three places back.
 fn check_comparisons(items: [Int], strict: Bool) {
@@ -126,11 +120,6 @@ fn check_comparisons(items: [Int], strict: Bool) {
   required = chains.best(items, (a, b) => a < b, strict: strict).kept
   _ = chains.best(items, (a, b) => counted_less(a, b, edit by_best), items, required, strict)
   expect by_best <= limit
-}
-
-fn counted_less(a: Int, b: Int, edit calls: Int) -> Bool {
-  calls += 1
-  a < b
 }
 
 test "any list takes O(n log n) comparisons" (seed: u64, spread: u8, strict: Bool) {

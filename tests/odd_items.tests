@@ -3,17 +3,7 @@
 
 import chains { BadComparison, best, piles, plan }
 import random
-
-const nan = 0.0 / 0.0
-
-type Book = (F64, Int)
-
-// A book with a NaN class goes by its copy alone, so it needn't tie with any other.
-fn by_parts(a: Book, b: Book) -> Bool {
-  if a.0 < b.0 { return true }
-  if b.0 < a.0 { return false }
-  a.1 < b.1
-}
+import ./helpers { by_parts, indexes, nan }
 
 // Every call has to name these two items, and the two that take required items do so even if
 // those are required.
@@ -79,9 +69,9 @@ test "a label or a book with a NaN class meets the range by its copy" {
 type Oddness = by_place | ties | at_random
 
 // Its items are the numbers of these labels. An odd item's label is never read.
-data Shelf { labels: List<Int>, odd: List<(Int, Oddness)>, seed: u64 = 0 }
+data OddShelf { labels: List<Int>, odd: List<(Int, Oddness)>, seed: u64 = 0 }
 
-fn Shelf.before(self, a: Int, b: Int) -> Bool {
+fn OddShelf.before(self, a: Int, b: Int) -> Bool {
   (_, oddness) =
     @odd.first_where(((item, _)) => item == a or item == b) else return @labels[a] < @labels[b]
 
@@ -95,7 +85,7 @@ fn Shelf.before(self, a: Int, b: Int) -> Bool {
   }
 }
 
-fn Shelf.expect_in_order(self, picks: [Int], strict: Bool) {
+fn OddShelf.expect_in_order(self, picks: [Int], strict: Bool) {
   labels = picks.filter(pick => not @odd.any(((item, _)) => item == pick)).map(i => @labels[i])
   expect every at in 1..labels.size {
     if strict { labels[at - 1] < labels[at] } else { labels[at - 1] <= labels[at] }
@@ -104,8 +94,8 @@ fn Shelf.expect_in_order(self, picks: [Int], strict: Bool) {
 
 // Each call has to refuse the comparison, or have the other items in order. For the plan, the last
 // third of the items arrive.
-fn Shelf.check(self, strict: Bool, leavers: [Int] = []) {
-  items = List.filled_by(@labels.size, i => i)
+fn OddShelf.check(self, strict: Bool, leavers: [Int] = []) {
+  items = indexes(@labels.size)
   {
     chain = best(items, (a, b) => @before(a, b), strict: strict)
     @expect_in_order(chain.kept, strict)
@@ -135,7 +125,7 @@ test "one or two odd items hide nothing, wherever they stand among five" {
   (first, second) = (each(0..5), each(0..5))
   odd = [(first, each(Oddness.by_place, :ties)), (second, each(Oddness.by_place, :ties))]
   for bits in 0..32 {
-    shelf = Shelf { labels: List.filled_by(5, at => (bits >> at) % 2), odd }
+    shelf = OddShelf { labels: List.filled_by(5, at => (bits >> at) % 2), odd }
     shelf.check(false)
     shelf.check(true)
   }
@@ -152,5 +142,5 @@ test "nor do they on a long shelf that's sorted on each side of them" (
   (at, fall) = (rng.below(size), rng.below(2 + rng.below(size)))
   labels = List.filled_by(size, i => (if i < at { i + fall } else { i }) / run_size)
   odd = [(at, first), (at + rng.below(4), second)]
-  Shelf { labels, odd, seed }.check(strict, List.filled_by(rng.below(4), _ => rng.below(size)))
+  OddShelf { labels, odd, seed }.check(strict, List.filled_by(rng.below(4), _ => rng.below(size)))
 }

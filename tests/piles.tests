@@ -2,9 +2,10 @@
 
 import chains
 import random
+import ./helpers { Value, indexes }
 
-type Value = Int where 0 <= it <= 5
-type Shelf = List<Value> where it.size <= 8
+// The model tries every split, so it needs a shorter shelf than the one for `best` does.
+type ShortShelf = List<Value> where it.size <= 8
 
 fn may_follow(earlier: Int, later: Int, strict: Bool) -> Bool {
   if strict { earlier < later } else { earlier <= later }
@@ -25,13 +26,13 @@ fn fewest_piles(tops: [Int], rest: [Value], strict: Bool) -> Int {
   fewest
 }
 
-test "no split has fewer piles" (shelf: Shelf, strict: Bool) {
+test "no split has fewer piles" (shelf: ShortShelf, strict: Bool) {
   expect chains.piles(shelf, (a, b) => a < b, strict).size == fewest_piles([], shelf, strict)
 }
 
 test "every item is in one pile, and each pile is in order" (shelf: List<Value>, strict: Bool) {
   piles = chains.piles(shelf, (a, b) => a < b, strict)
-  expect piles.flatten().sorted() == List.filled_by(shelf.size, i => i)
+  expect piles.flatten().sorted() == indexes(shelf.size)
   for pile in piles {
     expect pile.is_sorted()
     expect every i in 1..pile.size { may_follow(shelf[pile[i - 1]], shelf[pile[i]], strict) }

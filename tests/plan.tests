@@ -3,10 +3,7 @@
 import chains {
   BadComparison, Conflict, NoSuchItem, NoSuchLeaver, RequiredLeaver, WrongWeightCount, plan,
 }
-
-const nan = 0.0 / 0.0
-
-fn less(a: Int, b: Int) -> Bool { a < b }
+import ./helpers { Parcel, less, nan }
 
 test "each move's positions allow for the moves before it" {
   work = plan(["Austen", "Woolf", "Bronte", "Dickens", "Achebe", "Eliot"], (a, b) => a < b)
@@ -162,8 +159,6 @@ test "an arrival can't leave, be required or have a weight" {
     weights: 2,
   }
 }
-
-unique type Parcel { grams: Int }
 
 test "items needn't be copyable" {
   shelf = [Parcel { grams: 3 }, Parcel { grams: 1 }]

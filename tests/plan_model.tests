@@ -2,6 +2,7 @@
 
 import chains { Plan, Step }
 import random
+import ./helpers { indexes }
 
 data Job {
   shelf: List<Int>,
@@ -18,14 +19,12 @@ data Job {
 const lowest_number = -1
 const highest_number = -2
 
-fn numbers(size: Size) -> List<Int> { List.filled_by(size, i => i) }
-
 fn place_of(shelf: [Int], item: Int) -> Int { shelf.find(item) else panic("an item is missing") }
 
 // The items are passed by their numbers, so that the comparison can tell if it's given a leaver.
 fn Job.plan(self) -> Plan {
   chains.plan(
-    numbers(@shelf.size),
+    indexes(@shelf.size),
     (a, b) => @label(a) < @label(b),
     @weights,
     @required,
@@ -44,7 +43,7 @@ fn Job.label(self, item: Int) -> Int {
   if item < @shelf.size { @shelf[item] } else { @arrivals[item - @shelf.size] }
 }
 
-fn Job.arriving(self) -> List<Int> { numbers(@arrivals.size).map(at => @shelf.size + at) }
+fn Job.arriving(self) -> List<Int> { indexes(@arrivals.size).map(at => @shelf.size + at) }
 
 fn Job.is_going(self, item: Int) -> Bool {
   if @leavers.has(item) { return true }
@@ -53,7 +52,7 @@ fn Job.is_going(self, item: Int) -> Bool {
 }
 
 fn Job.plan_by_hand(self) -> Plan {
-  var shelf = numbers(@shelf.size), steps = List<Step>()
+  var shelf = indexes(@shelf.size), steps = List<Step>()
   for item in 0..@shelf.size {
     if not @is_going(item) { continue }
     from = place_of(shelf, item)
@@ -96,7 +95,7 @@ fn Job.plan_by_hand(self) -> Plan {
 
 // Does what a librarian would, who knows nothing of how the steps were chosen.
 fn Job.carry_out(self, work: Plan) {
-  var shelf = numbers(@shelf.size), touched = Set<Int>()
+  var shelf = indexes(@shelf.size), touched = Set<Int>()
   for step in work.steps {
     expect not work.kept.has(step.item()) and not @required.has(step.item())
     expect not touched.has(step.item())
@@ -131,7 +130,7 @@ fn random_job(edit rng: random.Rng, spread: u8, strict: Bool) -> Job {
   size = rng.below(60)
   shelf = List.filled_by(size, _ => rng.below(Int(spread) + 1))
   weights = if rng.below(2) == 0 { none } else { some(shelf.map(_ => rng.below(7) - 2)) }
-  required = numbers(size).filter(_ => rng.below(size) == 0)
+  required = indexes(size).filter(_ => rng.below(size) == 0)
   picks = List.filled_by(rng.below(size + 1), _ => rng.below(size))
   leavers = picks.filter(item => not required.has(item))
   arrivals = List.filled_by(rng.below(20), _ => rng.below(Int(spread) + 1))
@@ -158,7 +157,7 @@ test "it does so on every shelf of four, whichever items leave" {
   for digits in 0..81 {
     shelf = [1, 3, 9, 27].map(place => digits / place % 3)
     for mask in 0..16 {
-      leavers = numbers(4).filter(item => (mask >> item) % 2 == 1)
+      leavers = indexes(4).filter(item => (mask >> item) % 2 == 1)
       Job { shelf, weights, required: [], strict, leavers, arrivals: [2, 0] }.check()
     }
   }
@@ -172,9 +171,9 @@ test "any comparison is refused just as best refuses it, or else gives steps tha
   var rng = random.new(seed)
   shelf = List.filled_by(rng.below(6), _ => rng.below(8))
   arrivals = List.filled_by(rng.below(3), _ => rng.below(8))
-  leavers = numbers(shelf.size).filter(_ => rng.below(3) == 0)
+  leavers = indexes(shelf.size).filter(_ => rng.below(3) == 0)
   job = Job { shelf, weights: none, required: [], strict: false, leavers, arrivals }
-  present = numbers(shelf.size).filter(item => not leavers.has(item)) + job.arriving()
+  present = indexes(shelf.size).filter(item => not leavers.has(item)) + job.arriving()
 
   _ = chains.best(
     present,

@@ -4,10 +4,7 @@ import chains {
   BadComparison, Conflict, NoSuchItem, NoSuchLeaver, RequiredLeaver, SwappedRange, WrongWeightCount,
   plan,
 }
-
-const nan = 0.0 / 0.0
-
-fn less(a: Int, b: Int) -> Bool { a < b }
+import ./helpers { Parcel, at_most, less, nan }
 
 test "items outside the range are taken off" {
   work = plan([77, 10, 40, 20, 99, 30, 35], less, lowest: 10, highest: 50)
@@ -125,8 +122,6 @@ test "the comparison isn't checked on the items outside" {
   expect plan([9, 1, 9, 2], (a, b) => a <= b, highest: 5).sorted == [1, 3]
 }
 
-fn at_most(a: Int, b: Int) -> Bool { a <= b }
-
 test "under <= too, an item that equals a label is inside" {
   work = plan([10, 15, 20], at_most, lowest: 10, highest: 20)
   expect work.kept == [0, 1, 2] and work.steps.is_empty()
@@ -206,8 +201,6 @@ test "an arrival outside the range goes in, and the next plan takes it off" {
   expect plan([10, 20], less, arrivals: [60], lowest: 10, highest: 50).steps == [:put_in(2, 2)]
   expect plan([10, 20, 60], less, lowest: 10, highest: 50).steps == [:take_off(2, 2)]
 }
-
-unique type Parcel { grams: Int }
 
 test "labels needn't be copyable, and are only borrowed" {
   shelf = [Parcel { grams: 3 }, Parcel { grams: 1 }, Parcel { grams: 9 }]
