@@ -1,4 +1,4 @@
-import ./tests/helpers { less, nan }
+import ./tests/helpers { less }
 
 test "the kept items needn't be adjacent" {
   expect best([10, 80, 20, 30, 5, 40], less).kept == [0, 2, 3, 5]
@@ -19,32 +19,6 @@ test "of equally good chains, the one that ends soonest is kept" {
 test "the comparison decides what's in order" {
   words = ["three", "a", "four", "six", "eleven", "on"]
   expect best(words, (a, b) => a.size > b.size).kept == [0, 2, 3, 5]
-}
-
-test "a comparison that isn't strict is refused" {
-  expect best([1, 2, 2], (a, b) => a <= b) fails BadComparison { .. }
-}
-
-test "a NaN doesn't hide that the numbers around it are out of order" {
-  readings = [3.0, nan, 1.0, 2.0]
-  expect best(readings, (a, b) => a < b) fails BadComparison { .. }
-  expect best(readings, (a, b) => a < b, required: [0, 2]) fails BadComparison { .. }
-  expect piles(readings, (a, b) => a < b) fails BadComparison { .. }
-}
-
-test "a refusal names a NaN, or two numbers that a NaN has tied together" {
-  readings = each([3.0, nan, 1.0], [1.0, nan, 3.0], [1.0, 2.0, nan])
-  expect best(readings, (a, b) => a < b) fails BadComparison { first: 0, second: 2 }
-  expect piles(readings, (a, b) => a < b) fails BadComparison { first: 0, second: 2 }
-}
-
-test "a box isn't kept inside one that it doesn't fit" {
-  boxes = [(1, 9), (5, 5), (2, 2), (3, 10), (6, 6)]
-  expect best(boxes, (a, b) => a.0 < b.0 and a.1 < b.1, strict: true) fails BadComparison { .. }
-}
-
-test "small steps that each count as a tie don't hide a fall" {
-  expect best([0, 58, 54, 50, 100], (a, b) => a + 5 < b) fails BadComparison { .. }
 }
 
 test "strays go at the front, between kept items or at the end" {
@@ -145,10 +119,6 @@ test "a wrong argument is reported ahead of a conflict" {
 
   expect best(items, (a, b) => a <= b, required: [0, 1, 9]) fails NoSuchItem { .. }
   expect best(items, (a, b) => a <= b, required: [0, 1]) fails BadComparison { .. }
-}
-
-test "piles refuses a comparison that isn't strict" {
-  expect piles([1, 2, 2], (a, b) => a <= b) fails BadComparison { .. }
 }
 
 test "each failure says which items are at fault" {

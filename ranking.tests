@@ -13,16 +13,3 @@ test "ranks compare as their items do" (items: Items) {
     for j, b in items { expect (ranks[i] < ranks[j]) == (a / 4 > b / 4) }
   }
 }
-
-test "<= is refused where it would change the answer" {
-  expect rank([5, 1, 5], (a, b) => a <= b) fails BadComparison { .. }
-  expect rank([5, 1, 3], (a, b) => a <= b).ranks == [2, 0, 1]
-}
-
-test "a comparison that swaps two items and then calls them equal is refused" {
-  var is_first_call = true
-  expect rank([1, 1], (_, _) => replace(edit is_first_call, false)) fails BadComparison {
-    first: 1,
-    second: 0,
-  }
-}

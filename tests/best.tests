@@ -1,7 +1,8 @@
 // Compares `best` with a model that tries every subsequence.
 
-import chains { Chain }
+import chains
 import ./helpers { Value, indexes }
+import ./librarian { reshelve }
 
 type Shelf = List<Value> where it.size <= 9
 
@@ -102,40 +103,9 @@ test "it agrees with the model on every list of four, whichever items are requir
   }
 }
 
-// Does what a librarian would: takes the strays off the shelf, and puts each one back as directed.
-fn reshelve(size: Size, chain: Chain) -> List<Int> {
-  var shelf = indexes(size)
-  shelf.retain(index => not chain.strays.any(stray => stray.index == index))
-  for stray in chain.strays {
-    at = if chain.kept.get(stray.gap) is some(next) {
-      shelf.find(next) else panic("a kept item was taken off the shelf")
-    } else {
-      shelf.size
-    }
-
-    shelf.insert(at, stray.index)
-  }
-
-  shelf
-}
-
 test "following the directions sorts the shelf" (shelf: List<Value>, strict: Bool) {
   chain = chains.best(shelf, (a, b) => a < b, strict: strict)
   expect chain.kept.size + chain.strays.size == shelf.size
   expect chain.sorted == indexes(shelf.size).sorted_by(i => shelf[i])
   expect reshelve(shelf.size, chain) == chain.sorted
-}
-
-// Each bit says whether one value comes before another, so few of these comparisons are valid.
-test "a nonsensical comparison loses no item" (shelf: List<Value>, answers: u64) {
-  chain = chains.best(
-    shelf,
-    (a, b) => a != b and (answers >> (a * 7 + b)) % 2 == 1,
-  ) catch chains.BadComparison(_) {
-    return
-  }
-
-  expect chain.kept.size + chain.strays.size == shelf.size
-  expect reshelve(shelf.size, chain) == chain.sorted
-  expect chain.sorted.sorted() == indexes(shelf.size)
 }

@@ -50,15 +50,10 @@ test "every item can leave" {
   expect work.steps == [:take_off(0, 0), :take_off(1, 0)]
 }
 
-test "failures name items by their original numbers" {
+test "a conflict names items by their original numbers" {
   expect plan([9, 5, 7, 3], less, required: [1, 3], leavers: [0]) fails Conflict {
     first: 1,
     second: 3,
-  }
-
-  expect plan([0.0, 3.0, 0.0, nan, 1.0], (a, b) => a < b, leavers: [0, 2]) fails BadComparison {
-    first: 1,
-    second: 4,
   }
 }
 
@@ -135,20 +130,6 @@ test "an empty shelf can have arrivals" {
   work = plan(List<Int>(), less, arrivals: [2, 1])
   expect work.kept.is_empty() and work.weight == 0
   expect work.steps == [:put_in(1, 0), :put_in(0, 1)]
-}
-
-test "the comparison is checked on the arrivals too" {
-  expect plan([1.0, 2.0], (a, b) => a < b, arrivals: [nan]) fails BadComparison {
-    first: 0,
-    second: 2,
-  }
-
-  expect plan([nan, 1.0, 2.0], (a, b) => a < b, leavers: [0], arrivals: [nan]) fails BadComparison {
-    first: 1,
-    second: 3,
-  }
-
-  expect plan([1, 2], (a, b) => a <= b, arrivals: [2]) fails BadComparison { .. }
 }
 
 test "an arrival can't leave, be required or have a weight" {

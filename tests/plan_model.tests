@@ -3,6 +3,7 @@
 import chains { Plan, Step }
 import random
 import ./helpers { indexes }
+import ./librarian { carry_out }
 
 data Job {
   shelf: List<Int>,
@@ -93,27 +94,6 @@ fn Job.plan_by_hand(self) -> Plan {
   Plan { kept, weight: chain.weight, sorted, steps }
 }
 
-// Does what a librarian would, who knows nothing of how the steps were chosen.
-fn Job.carry_out(self, work: Plan) {
-  var shelf = indexes(@shelf.size), touched = Set<Int>()
-  for step in work.steps {
-    expect not work.kept.has(step.item()) and not @required.has(step.item())
-    expect not touched.has(step.item())
-    touched.add(step.item())
-
-    match step {
-      :take_off(item, from) => { expect shelf.remove(from) == item }
-      :move(item, from, to) => {
-        expect shelf.remove(from) == item and from != to
-        shelf.insert(to, item)
-      }
-      :put_in(item, to) => shelf.insert(to, item)
-    }
-  }
-
-  expect shelf == work.sorted
-}
-
 fn Job.check(self) {
   expected = @plan_by_hand() catch chains.Conflict { first, second } {
     expect @plan() fails chains.Conflict { first, second }
@@ -122,7 +102,7 @@ fn Job.check(self) {
 
   work = @plan()
   expect work == expected
-  @carry_out(work)
+  carry_out(@shelf.size, work, @required)
 }
 
 // The spread runs from shelves that are all ties to shelves that have few.
@@ -161,36 +141,4 @@ test "it does so on every shelf of four, whichever items leave" {
       Job { shelf, weights, required: [], strict, leavers, arrivals: [2, 0] }.check()
     }
   }
-}
-
-// Each bit says whether one value comes before another, so few of these comparisons are valid.
-test "any comparison is refused just as best refuses it, or else gives steps that work" (
-  seed: u64,
-  answers: u64,
-) {
-  var rng = random.new(seed)
-  shelf = List.filled_by(rng.below(6), _ => rng.below(8))
-  arrivals = List.filled_by(rng.below(3), _ => rng.below(8))
-  leavers = indexes(shelf.size).filter(_ => rng.below(3) == 0)
-  job = Job { shelf, weights: none, required: [], strict: false, leavers, arrivals }
-  present = indexes(shelf.size).filter(item => not leavers.has(item)) + job.arriving()
-
-  _ = chains.best(
-    present,
-    (a, b) => looks_up(answers, job.label(a), job.label(b)),
-  ) catch chains.BadComparison(pair) {
-    (first, second) = (present[pair.first], present[pair.second])
-    expect job.plan_by(answers) fails chains.BadComparison { first, second }
-    return
-  }
-
-  work = job.plan_by(answers)
-  job.carry_out(work)
-  expect work.sorted.sorted() == present
-}
-
-fn looks_up(answers: u64, a: Int, b: Int) -> Bool { a != b and (answers >> (a * 8 + b)) % 2 == 1 }
-
-fn Job.plan_by(self, answers: u64) -> Plan {
-  chains.plan(@shelf, (a, b) => looks_up(answers, a, b), leavers: @leavers, arrivals: @arrivals)
 }

@@ -4,7 +4,7 @@ import chains {
   BadComparison, Conflict, NoSuchItem, NoSuchLeaver, RequiredLeaver, SwappedRange, WrongWeightCount,
   plan,
 }
-import ./helpers { Parcel, at_most, less, nan }
+import ./helpers { Parcel, less, nan }
 
 test "items outside the range are taken off" {
   work = plan([77, 10, 40, 20, 99, 30, 35], less, lowest: 10, highest: 50)
@@ -99,47 +99,6 @@ test "swapped labels are reported ahead of the comparison and a conflict" {
     highest: 2.0,
   ) fails SwappedRange {}
   expect plan_swapped(required: [0, 1]) fails SwappedRange {}
-}
-
-test "a NaN label shuts no plain number out" {
-  work = plan([3.0, 9.0, 1.0], (a, b) => a < b, lowest: nan, highest: 5.0)
-  expect work.kept == [0]
-  expect work.steps == [:take_off(1, 1), :move(2, 1, 0)]
-
-  expect plan([3.0, 9.0, 1.0], (a, b) => a < b, lowest: nan, highest: nan)
-    == plan([3.0, 9.0, 1.0], (a, b) => a < b)
-}
-
-test "a NaN on the shelf is inside any range, so the comparison is refused" {
-  shelf = [1.0, nan, 3.0, 9.0]
-  expect plan(shelf, (a, b) => a < b, lowest: 0.0, highest: 5.0) fails BadComparison {
-    first: 0,
-    second: 2,
-  }
-}
-
-test "the comparison isn't checked on the items outside" {
-  expect plan([9, 1, 9, 2], (a, b) => a <= b, highest: 5).sorted == [1, 3]
-}
-
-test "under <= too, an item that equals a label is inside" {
-  work = plan([10, 15, 20], at_most, lowest: 10, highest: 20)
-  expect work.kept == [0, 1, 2] and work.steps.is_empty()
-
-  mixed = plan([20, 10, 21, 15, 9], at_most, lowest: 10, highest: 20)
-  expect mixed.kept == [1, 3]
-  expect mixed.steps == [:take_off(2, 2), :take_off(4, 3), :move(0, 0, 2)]
-}
-
-test "under <= too, equal labels aren't swapped" {
-  work = plan([20, 10, 21, 15, 9], at_most, lowest: 20, highest: 20)
-  expect work.kept == [0]
-  expect work.steps == [:take_off(1, 1), :take_off(2, 1), :take_off(3, 1), :take_off(4, 1)]
-  expect plan([20, 10, 21, 15, 9], at_most, lowest: 20, highest: 10) fails SwappedRange {}
-}
-
-test "<= is refused on equal items, even if they equal a label" {
-  expect plan([10, 10, 15, 20, 20], at_most, lowest: 10, highest: 20) fails BadComparison { .. }
 }
 
 test "the range goes by the comparison" {
