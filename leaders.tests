@@ -2,7 +2,9 @@ type Rank = Int where 0 <= it < 21
 type Step = offer(Rank) | restart
 data Move { step: Step, weight: i8, count: u8 }
 
-test "it agrees with a search of every offer since the last restart" (moves: List<Move>) {
+test "the best leader agrees with a search of every offer since the last restart" (
+  moves: List<Move>,
+) {
   var leaders = Leaders.new(21), anchor = empty_chain, seen = List<(Rank, Ending)>()
   for last, move in moves {
     ending = Ending { weight: move.weight, count: move.count, last }

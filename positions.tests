@@ -1,7 +1,7 @@
 type Mark = Int where 0 <= it < 21
 data Shift { mark: Mark, is_left: Bool }
 
-test "it agrees with a list in which every later mark is shifted" (shifts: List<Shift>) {
+test "the positions agree with a list in which every later mark is shifted" (shifts: List<Shift>) {
   var positions = Positions.new(21), expected = List.filled_by(21, mark => mark)
   for shift in shifts {
     // No mark can leave the row.

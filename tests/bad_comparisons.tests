@@ -72,7 +72,7 @@ test "<= works as < does with a range, whose labels may equal an item or each ot
   ) fails BadComparison { .. }
 }
 
-test "under <= too, an item that equals a label is inside" {
+test "under <=, an item that equals a label is inside" {
   work = plan([10, 15, 20], at_most, lowest: 10, highest: 20)
   expect work.kept == [0, 1, 2] and work.steps.is_empty()
 
@@ -81,7 +81,7 @@ test "under <= too, an item that equals a label is inside" {
   expect mixed.steps == [:take_off(2, 2), :take_off(4, 3), :move(0, 0, 2)]
 }
 
-test "under <= too, equal labels aren't swapped" {
+test "under <=, equal labels aren't swapped" {
   work = plan([20, 10, 21, 15, 9], at_most, lowest: 20, highest: 20)
   expect work.kept == [0]
   expect work.steps == [:take_off(1, 1), :take_off(2, 1), :take_off(3, 1), :take_off(4, 1)]

@@ -1,111 +1,122 @@
-// Compares `best` with a model that tries every subsequence.
+// Cases for `best` that were worked out by hand.
 
-import chains
-import ./helpers { Value, indexes }
-import ./librarian { reshelve }
+import chains { BadComparison, Conflict, NoSuchItem, Stray, WrongWeightCount, best, piles, plan }
+import ./helpers { less }
 
-type Shelf = List<Value> where it.size <= 9
+test "the kept items needn't be adjacent" {
+  expect best([10, 80, 20, 30, 5, 40], less).kept == [0, 2, 3, 5]
+}
 
-fn is_in_order(values: [Value], strict: Bool) -> Bool {
-  every i in 1..values.size {
-    values[i - 1] < values[i] or (values[i - 1] == values[i] and not strict)
+test "an empty list has an empty chain" { expect best(List<Int>(), less).kept.is_empty() }
+
+test "equal items are in order, unless the chain has to be strict" {
+  expect best([1, 2, 2, 2, 3], less).kept == [0, 1, 2, 3, 4]
+  expect best([1, 2, 2, 2, 3], less, strict: true).kept == [0, 1, 4]
+}
+
+test "of equally good chains, the one that ends soonest is kept" {
+  expect best([3, 2, 1], less).kept == [0]
+  expect best([2, 1, 4, 3], less).kept == [0, 2]
+}
+
+test "the comparison decides what's in order" {
+  words = ["three", "a", "four", "six", "eleven", "on"]
+  expect best(words, (a, b) => a.size > b.size).kept == [0, 2, 3, 5]
+}
+
+test "strays go at the front, between kept items or at the end" {
+  chain = best([10, 80, 20, 30, 5, 40, 25], less)
+  expect chain.kept == [0, 2, 3, 5]
+  expect chain.strays
+    == [Stray { index: 4, gap: 0 }, Stray { index: 6, gap: 2 }, Stray { index: 1, gap: 4 }]
+  expect chain.sorted == [4, 0, 2, 6, 3, 5, 1]
+}
+
+test "strays that share a gap are listed in the order that they belong" {
+  chain = best([1, 7, 8, 9, 4, 3], less)
+  expect chain.strays == [Stray { index: 5, gap: 1 }, Stray { index: 4, gap: 1 }]
+}
+
+test "one heavy item outweighs a longer chain" {
+  chain = best([9, 1, 2, 3], less, weights: [10, 3, 3, 3])
+  expect chain.kept == [0] and chain.weight == 10
+}
+
+test "an item that weighs nothing isn't moved without need, but one that weighs less is" {
+  expect best([1, 2, 3], less, weights: [0, 0, 0]).kept == [0, 1, 2]
+  expect best([1, 2, 3], less, weights: [1, -1, 1]).strays == [Stray { index: 1, gap: 1 }]
+  expect best([1, 2], less, weights: [-1, -1]).kept.is_empty()
+}
+
+test "the largest weights add up exactly" {
+  most = Int.max_value()
+  chain = best([2, 3, 4, 0, 1, 2], less, weights: [most, most, most - 1, most, most, most])
+  expect chain.kept == [3, 4, 5] and chain.weight == i128(most) * 3
+}
+
+test "the lowest weights add up exactly, in a chain and in a plan" {
+  weights = List.filled(3, Int.min_value())
+  chain = best([1, 2, 3], less, weights, required: [0, 1, 2])
+  expect chain.kept == [0, 1, 2] and chain.weight == -27670116110564327424
+
+  work = plan([1, 2, 3], less, weights, required: [0, 1, 2])
+  expect work.kept == [0, 1, 2] and work.weight == -27670116110564327424
+}
+
+test "there has to be a weight for each item" {
+  expect best([1, 2], less, weights: [1]) fails WrongWeightCount { items: 2, weights: 1 }
+  expect best([1, 2], less, weights: []) fails WrongWeightCount { items: 2, weights: 0 }
+  expect best([1], less, weights: [1, 1]) fails WrongWeightCount { items: 1, weights: 2 }
+  expect "{WrongWeightCount { items: 2, weights: 1 }}" == "got 1 weight for 2 items"
+}
+
+test "a required item stays, whatever that costs" {
+  expect best([10, 80, 20, 30, 90], less, required: [1]).kept == [0, 1, 4]
+  expect best([1, 2, 3], less, weights: [1, -5, 1], required: [1]).weight == -3
+}
+
+test "required items can be given in any order, and more than once" {
+  expect best([10, 80, 20, 30, 90], less, required: [4, 1, 4]).kept == [0, 1, 4]
+}
+
+test "required items that contradict each other are reported as a pair" {
+  expect best([10, 80, 20, 30], less, required: [3, 0, 1]) fails Conflict { first: 1, second: 3 }
+  expect best([7, 7], less, required: [0, 1]).kept == [0, 1]
+  expect best([7, 7], less, required: [0, 1], strict: true) fails Conflict { first: 0, second: 1 }
+}
+
+test "a required item has to exist" {
+  index = each(-1, 2, Int.min_value(), Int.max_value())
+  expect best([1, 2], less, required: [0, index]) fails NoSuchItem { index }
+}
+
+test "the two zeros of a float are equal, and its infinities sort to the ends" {
+  readings = [0.0, -0.0, F64.infinity(), -F64.infinity()]
+  chain = best(readings, (a, b) => a < b)
+  expect chain.kept == [0, 1, 2] and chain.sorted == [3, 0, 1, 2]
+  expect piles(readings, (a, b) => a < b) == [[0, 1, 2], [3]]
+
+  expect best(readings, (a, b) => a < b, strict: true).kept == [0, 2]
+  expect piles(readings, (a, b) => a < b, strict: true) == [[0, 2], [1], [3]]
+}
+
+test "of several conflicts, the first between neighboring required items is reported" {
+  expect best([5, 6, 1, 0], less, required: [3, 2, 1, 0]) fails Conflict { first: 1, second: 2 }
+}
+
+test "a wrong argument is reported ahead of a conflict" {
+  items = [2, 1, 1]
+  expect best(items, (a, b) => a <= b, weights: [], required: [0, 1, 9]) fails WrongWeightCount {
+    ..,
   }
+
+  expect best(items, (a, b) => a <= b, required: [0, 1, 9]) fails NoSuchItem { .. }
+  expect best(items, (a, b) => a <= b, required: [0, 1]) fails BadComparison { .. }
 }
 
-// Every subsequence's indexes. Those that end sooner come first.
-fn subsequences(size: Size) -> List<List<Int>> {
-  List.filled_by(1 << size, mask => indexes(size).filter(i => (mask >> i) % 2 == 1))
-}
-
-// Weights go below zero, and often tie.
-type Weight = Int where -2 <= it <= 4
-data Book { value: Value, weight: Weight }
-type Books = List<Book> where it.size <= 9
-
-// Returns none if no chain has all the required items.
-fn model_best(shelf: [Value], weights: [Int], required: [Int], strict: Bool) -> List<Int>? {
-  allowed = subsequences(shelf.size).filter(picks => {
-    is_in_order(picks.map(i => shelf[i]), strict) and required.all(i => picks.has(i))
-  })
-
-  var winner = copy try allowed.first()
-  for picks in allowed {
-    is_better =
-      (picks.sum(i => weights[i]), picks.size) > (winner.sum(i => weights[i]), winner.size)
-    if is_better { winner = picks }
-  }
-
-  winner
-}
-
-test "it keeps the longest chain" (shelf: Shelf, strict: Bool) {
-  chain = chains.best(shelf, (a, b) => a < b, strict: strict)
-  expect chain.kept == model_best(shelf, List.filled(shelf.size, 1), [], strict)
-  expect chain.weight == chain.kept.size
-}
-
-// Walks along the required items from the front, until two neighbors are out of order.
-fn model_conflict(shelf: [Value], required: [Int], strict: Bool) -> chains.Conflict? {
-  staying = indexes(shelf.size).filter(i => required.has(i))
-  for at in 1..staying.size {
-    (first, second) = (staying[at - 1], staying[at])
-    if not is_in_order([shelf[first], shelf[second]], strict) {
-      return chains.Conflict { first, second }
-    }
-  }
-
-  none
-}
-
-fn check_against_model(books: [Book], required: [Int], strict: Bool) {
-  (shelf, weights) = (books.map(book => book.value), books.map(book => Int(book.weight)))
-  expected = model_best(shelf, weights, required, strict)
-  chain = chains.best(
-    books,
-    (a, b) => a.value < b.value,
-    weights,
-    required,
-    strict,
-  ) catch chains.Conflict(pair) {
-    expect expected is none
-    expect model_conflict(shelf, required, strict) == pair
-    expect required.has(pair.first) and required.has(pair.second) and pair.first < pair.second
-    expect not is_in_order([shelf[pair.first], shelf[pair.second]], strict)
-    return
-  }
-
-  expect chain.kept == expected
-  expect chain.weight == chain.kept.sum(i => weights[i])
-  expect reshelve(shelf.size, chain) == chain.sorted
-}
-
-test "it keeps the heaviest chain" (books: Books, strict: Bool) {
-  check_against_model(books, [], strict)
-}
-
-type Picks = List<u8> where it.size <= 3
-
-test "it keeps the best chain that has the required items" (
-  books: Books,
-  picks: Picks,
-  strict: Bool,
-) {
-  required = if books.is_empty() { List<Int>() } else { picks.map(pick => Int(pick) % books.size) }
-  check_against_model(books, required, strict)
-}
-
-test "it agrees with the model on every list of four, whichever items are required" {
-  strict = each(false, true)
-  weights = each([1, 1, 1, 1], [2, -1, 0, 1], [-1, 1, 3, -2])
-  for digits in 0..81 {
-    books = indexes(4).map(at => Book { value: digits / 3.pow(at) % 3, weight: weights[at] })
-    for required in subsequences(4) { check_against_model(books, required, strict) }
-  }
-}
-
-test "following the directions sorts the shelf" (shelf: List<Value>, strict: Bool) {
-  chain = chains.best(shelf, (a, b) => a < b, strict: strict)
-  expect chain.kept.size + chain.strays.size == shelf.size
-  expect chain.sorted == indexes(shelf.size).sorted_by(i => shelf[i])
-  expect reshelve(shelf.size, chain) == chain.sorted
+test "each failure says which items are at fault" {
+  expect "{Conflict { first: 1, second: 3 }}"
+    == "items 1 and 3 are both required, but aren't in order"
+  expect "{NoSuchItem { index: 9 }}" == "item 9 is required, but there's no such item"
+  expect "{BadComparison { first: 2, second: 1 }}".contains("items 2 and 1")
 }

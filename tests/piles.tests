@@ -1,8 +1,19 @@
-// Compares `piles` with a model that tries every split, and one that deals the items by hand.
+// Tries `piles` on a few lists, and compares it with a model that tries every split, and one that
+// deals the items by hand.
 
 import chains
 import random
-import ./helpers { Value, indexes }
+import ./helpers { Value, indexes, less }
+
+test "each item goes on the first pile that it may follow" {
+  expect chains.piles([10, 80, 20, 30, 5, 90], less) == [[0, 1, 5], [2, 3], [4]]
+  expect chains.piles(List<Int>(), less).is_empty()
+}
+
+test "equal items share a pile, unless the piles have to be strict" {
+  expect chains.piles([4, 4, 4], less) == [[0, 1, 2]]
+  expect chains.piles([4, 4, 4], less, strict: true) == [[0], [1], [2]]
+}
 
 // The model tries every split, so it needs a shorter shelf than the one for `best` does.
 type ShortShelf = List<Value> where it.size <= 8
@@ -59,7 +70,7 @@ fn deal_by_hand(shelf: [Int], strict: Bool) -> List<List<Int>> {
 }
 
 // The spread runs from lists that are all ties to lists that have few.
-test "each item goes on the first pile that it may follow" (seed: u64, spread: u8, strict: Bool) {
+test "the piles are those that dealing by hand gives" (seed: u64, spread: u8, strict: Bool) {
   var rng = random.new(seed)
   shelf = List.filled_by(rng.below(200), _ => rng.below(Int(spread) + 1))
   expect chains.piles(shelf, (a, b) => a < b, strict) == deal_by_hand(shelf, strict)

@@ -1,4 +1,4 @@
-// The cases from the ticket that asked for `plan`, and others worked out by hand.
+// Cases for `plan` that were worked out by hand. Those on a range are in range.tests.
 
 import chains {
   BadComparison, Conflict, NoSuchItem, NoSuchLeaver, RequiredLeaver, WrongWeightCount, plan,
@@ -96,7 +96,7 @@ test "of several faults, the one that's first in the README's list is reported" 
   }
 }
 
-test "each failure says what's wrong with the item" {
+test "a leaver's failure says what's wrong with it" {
   expect "{NoSuchLeaver { index: 4 }}" == "item 4 is leaving, but isn't on the shelf"
   expect "{RequiredLeaver { index: 1 }}" == "item 1 is both required and leaving"
 }

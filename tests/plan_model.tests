@@ -117,12 +117,16 @@ fn random_job(edit rng: random.Rng, spread: u8, strict: Bool) -> Job {
   Job { shelf, weights, required, strict, leavers, arrivals }
 }
 
-test "it gives the steps that the model does" (seed: u64, spread: u8, strict: Bool) {
+test "plan gives the steps that the model does" (seed: u64, spread: u8, strict: Bool) {
   var rng = random.new(seed)
   random_job(edit rng, spread, strict).check()
 }
 
-test "it does so with either label, or both" (seed: u64, spread: u8, strict: Bool) {
+test "plan agrees with the model given either label, or both" (
+  seed: u64,
+  spread: u8,
+  strict: Bool,
+) {
   var rng = random.new(seed)
   job = random_job(edit rng, spread, strict)
   ends = List.filled_by(2, _ => rng.below(Int(spread) + 1)).sorted()
@@ -131,7 +135,7 @@ test "it does so with either label, or both" (seed: u64, spread: u8, strict: Boo
   Job { ..job, lowest: ends[0], highest: ends[1] }.check()
 }
 
-test "it does so on every shelf of four, whichever items leave" {
+test "plan agrees with the model on every shelf of four, whichever items leave" {
   strict = each(false, true)
   weights = each([1, 1, 1, 1], [2, -1, 0, 1], [-1, -1, -1, -1])
   for digits in 0..81 {

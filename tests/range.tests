@@ -1,4 +1,4 @@
-// The cases from the ticket that gave a shelf its range, and others worked out by hand.
+// Cases for a plan's range that were worked out by hand.
 
 import chains {
   BadComparison, Conflict, NoSuchItem, NoSuchLeaver, RequiredLeaver, SwappedRange, WrongWeightCount,
