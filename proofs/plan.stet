@@ -190,12 +190,6 @@ proof fn renumbered_conflict_is_first<T: Exact>(
   claim is_first_conflict(items, before, task.strict, required, remaining[first], remaining[second])
 }
 
-proof fn unmarked_are_remaining(is_going: [Bool], going: [Int]) {
-  require every index, goes in is_going { goes == going.has(index) }
-  claim range_list(0, is_going.size).filter(index => not is_going[index])
-    == remaining_numbers(is_going.size, going)
-}
-
 proof fn numbers_are_those_that_stay(numbers: [Int], count: Int, going: [Int], arrival_count: Int) {
   require count >= 0, arrival_count >= 0, every number in going { number < count }
   require numbers == remaining_numbers(count, going) + range_list(count, count + arrival_count)
@@ -236,7 +230,6 @@ proof fn lineup_has_all_that_stays<T: Exact>(
     0 <= number < all.size and identical(compared[at], all[number])
   }
 
-  unmarked_are_remaining(lineup.is_going, going)
   numbers_are_those_that_stay(lineup.numbers, items.size, going, arrivals.size)
 }
 
@@ -329,7 +322,6 @@ proof fn chain_carries_over<T: Exact>(
     }
   }
 
-  prove numbers == renumbered(kept, remaining)
   renumbered_chain_is_allowed(task, remaining, items, before, weights, required, going, kept)
   if has_ranks_for(task, remaining, items, before) {
     renumbered_chain_is_best(task, remaining, items, before, weights, required, going, kept)
